@@ -1,0 +1,66 @@
+// One straight stretch of a rate.
+
+import ./problem { Problem }
+
+// The longest Duration. Arithmetic on Durations stops here, so nothing happens at or after it.
+internal const end_of_time = (1 << 60) * 1us
+
+// This leaves room to add up a rate over all of time without overflowing a float.
+const max_rate = 1e100
+
+const smallest_positive = F64.from_bits(1)
+
+// Rates are in arrivals per second. A slope goes in a straight line from one rate to the other.
+pub type Piece = flat(rate: F64, length: Duration) | slope(from: F64, to: F64, length: Duration)
+
+// A piece that has been checked and placed in time. It includes its start, and not its end.
+internal type Span {
+  internal readonly start: Duration,
+  internal readonly end: Duration,
+  from: F64,
+  to: F64,
+} where 0s <= start < end < end_of_time
+
+internal fn Span.new(piece: Piece, start: Duration) -> Span fails Problem {
+  require start >= 0s
+
+  (from, to, length) = match piece {
+    :flat(rate, length) => (rate, rate, length)
+    :slope(from, to, length) => (from, to, length)
+  }
+
+  if not 0.0 <= from <= max_rate { fail :bad_rate(from) }
+  if not 0.0 <= to <= max_rate { fail :bad_rate(to) }
+
+  // A slope up from zero can have no arrival at its first instant, so it needs a second one.
+  shortest = if from == to { 1us } else { 2us }
+  if length < shortest { fail :piece_too_short(length) }
+  if length >= end_of_time - start { fail :pieces_too_long }
+  Span { start, end: start + length, from, to }
+}
+
+// The first instant at which the rate is above zero, if any. It stays so until the span ends.
+fn Span.first_busy_time(self) -> Duration? {
+  if @from > 0.0 { @start } else if @to > 0.0 { @start + 1us } else { none }
+}
+
+internal fn Span.rate_at(self, time: Duration) -> F64 {
+  require @start <= time < @end
+
+  if @first_busy_time() is not some(first) or time < first { return 0.0 }
+
+  // A rate that's too small for a float mustn't be reported as zero.
+  rate = @height_at(time)
+  if rate > 0.0 { rate } else { smallest_positive }
+}
+
+// The height of the span's line. It's measured from the lower end, so that it stays accurate as it
+// nears zero.
+fn Span.height_at(self, time: Duration) -> F64 {
+  length = F64((@end - @start).micros())
+  if @from <= @to {
+    @from + (@to - @from) * (F64((time - @start).micros()) / length)
+  } else {
+    @to + (@from - @to) * (F64((@end - time).micros()) / length)
+  }
+}
