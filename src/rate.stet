@@ -30,3 +30,22 @@ pub fn Rate.at(self, time: Duration) -> F64 {
   if @cycle.length == 0s { return 0.0 }
   @cycle.rate_at((time - @opening.length) % @cycle.length)
 }
+
+// The expected number of arrivals at or after `from` and before `to`. It's zero unless `from` is
+// before `to`.
+pub fn Rate.expected(self, from: Duration, to: Duration) -> F64 {
+  @opening.expected(from, to)
+    + expected_in_laps(@cycle, max(from - @opening.length, 0s), to - @opening.length)
+}
+
+// The expected number of arrivals in a window, if the cycle repeats from time zero.
+fn expected_in_laps(cycle: Track, from: Duration, to: Duration) -> F64 {
+  length = cycle.length
+  if length == 0s or to <= from { return 0.0 }
+
+  restarts = to / length - from / length
+  if restarts == 0 { return cycle.expected(from % length, to % length) }
+  cycle.expected(from % length, length)
+    + F64(restarts - 1) * cycle.total
+    + cycle.expected(0s, to % length)
+}

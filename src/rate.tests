@@ -47,3 +47,66 @@ expect Rate.once([:flat(1.0, -1s)]) fails :piece_too_short(_)
 expect Rate.once([:slope(0.0, 1.0, 1us)]) fails :piece_too_short(_)
 expect Rate.once([:flat(1.0, 1us)]) succeeds
 expect Rate.once([:flat(1.0, end_of_time - 1s), :flat(1.0, 1s)]) fails :pieces_too_long
+
+test "the expected number is the area under the rate" {
+  rate = Rate.once(hill)
+  expect rate.expected(10s, 14s) == 16.0 and rate.expected(11s, 12s) == 3.0
+  expect rate.expected(13s, 17.5s) == 7.0 + 20.0 + 15.0
+  expect rate.expected(-end_of_time, end_of_time) == 56.0
+  expect rate.expected(-5s, 10s) == 0.0 and rate.expected(20s, 1h) == 0.0
+}
+
+test "an empty or reversed window expects nothing" {
+  rate = Rate(opening: hill, cycle: hill)
+  from = each(12s, 32s, 92s)
+  expect rate.expected(from, from - each(0s, 1s, 30s)) == 0.0
+}
+
+test "nothing is expected at the foot of a slope, and its total is still whole" {
+  rate = Rate.once([:slope(0.0, 4e6, 2us)])
+  expect rate.expected(0s, 1us) == 0.0 and rate.expected(1us, 2us).is_near(4.0, 1e-12)
+}
+
+test "a quiet window is accurate after a busy one, and far in the future" {
+  rate = Rate.repeating([:flat(1e100, 1s), :flat(0.25, 1s)])
+  start = each(0, 500_000_000_000) * 2s
+  expect rate.expected(start + 1s, start + 2s) == 0.25
+  expect rate.expected(0s, end_of_time).is_finite()
+}
+
+type Level = Int where 0 <= it <= 3
+type Seconds = Int where 1 <= it <= 4
+type Sketch = List<(Level, Level, Seconds)> where it.size <= 4
+type Second = Int where -3 <= it <= 60
+
+// The mean rate in each second of a sketch.
+fn each_second(sketch: Sketch) -> List<F64> {
+  sketch.flat_map(((from, to, seconds)) => {
+    List.filled_by(seconds, i => F64(from) + F64(to - from) * (F64(i) + 0.5) / F64(seconds))
+  })
+}
+
+fn pieces_of(sketch: Sketch) -> List<Piece> {
+  sketch.map(((from, to, seconds)) => Piece.slope(F64(from), F64(to), seconds * 1s))
+}
+
+test "a rate agrees with a list of its seconds" (
+  opening: Sketch,
+  cycle: Sketch,
+  from: Second,
+  to: Second,
+) {
+  var seconds = each_second(opening)
+  for _ in 0..60 {
+    seconds.append(if cycle.is_empty() { [0.0] } else { each_second(cycle) })
+  }
+
+  rate = Rate(pieces_of(opening), pieces_of(cycle))
+  var sum = 0.0
+  for second in max(from, 0)..to {
+    expect rate.at(second * 1s + 500ms).is_near(seconds[second], 1e-12)
+    sum += seconds[second]
+  }
+
+  expect rate.expected(from * 1s, to * 1s).is_near(sum, 1e-9)
+}

@@ -54,6 +54,17 @@ internal fn Span.rate_at(self, time: Duration) -> F64 {
   if rate > 0.0 { rate } else { smallest_positive }
 }
 
+// The expected number of arrivals in the part of a window that this span covers.
+internal fn Span.expected(self, from: Duration, to: Duration) -> F64 {
+  first = @first_busy_time() else return 0.0
+  high = min(to, @end)
+  if high <= max(from, first) { return 0.0 }
+
+  // What a slope up from zero owes for its first microsecond arrives in its second.
+  low = if from <= first { @start } else { from }
+  (@height_at(low) + @height_at(high)) / 2.0 * (high - low).float_seconds()
+}
+
 // The height of the span's line. It's measured from the lower end, so that it stays accurate as it
 // nears zero.
 fn Span.height_at(self, time: Duration) -> F64 {
