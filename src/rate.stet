@@ -1,7 +1,7 @@
 // A rate over all of time: an opening that's played once, and then a cycle that repeats.
 
 import ./problem { Problem }
-import ./span { Piece }
+import ./span { Piece, end_of_time }
 import ./track { Track }
 
 pub type Rate { opening: Track, cycle: Track }
@@ -46,6 +46,50 @@ fn expected_in_laps(cycle: Track, from: Duration, to: Duration) -> F64 {
   restarts = to / length - from / length
   if restarts == 0 { return cycle.expected(from % length, to % length) }
   cycle.expected(from % length, length)
-    + F64(restarts - 1) * cycle.total
+    + F64(restarts - 1) * cycle.total()
     + cycle.expected(0s, to % length)
+}
+
+// A lap lasts at least a microsecond, so time ends before these run out.
+type Lap = Int where 0 <= it <= 1 << 60
+
+// How far a rate has been read. The area starts again in each lap, so it stays precise in a long
+// run.
+internal type Position {
+  lap: Lap? = none,  // It's none during the opening.
+  area: F64 = 0.0,   // The area under the rate since the lap or the opening began.
+}
+
+internal fn Position.start() -> Position { Position {} }
+
+// Moves on until `area` more lies under the rate, and returns the time there, or none if that much
+// never comes. Steps of exponentially distributed area give the arrivals of a Poisson process, with
+// one random number each, however long the quiet between them.
+internal fn Rate.advance(self, edit position: Position, area: F64) -> Duration? {
+  claim if result is some(time) { 0s <= time < end_of_time and @at(time) > 0.0 }
+
+  var ahead = position.area + area
+  if position.lap is none {
+    if ahead < @opening.total() {
+      position.area = ahead
+      return @opening.time_at(ahead)
+    }
+
+    ahead -= @opening.total()
+  }
+
+  (skipped, rest) = try split_into_laps(ahead, @cycle.total())
+  lap = try Lap.of((position.lap else 0) + skipped)
+  position = Position { lap, area: rest }
+  time = @opening.length + @cycle.length * lap + @cycle.time_at(rest)
+  if time < end_of_time { time } else { none }
+}
+
+// Splits an area into whole laps and what's left. It's none if there isn't time for that many.
+fn split_into_laps(area: F64, area_per_lap: F64) -> (Lap, F64)? {
+  if area < area_per_lap { return (0, area) }
+  if area_per_lap == 0.0 { return none }
+  rest = area.floor_mod(area_per_lap)
+  laps = try ((area - rest) / area_per_lap).round().to_int()
+  (try Lap.of(laps), rest)
 }

@@ -110,3 +110,51 @@ test "a rate agrees with a list of its seconds" (
 
   expect rate.expected(from * 1s, to * 1s).is_near(sum, 1e-9)
 }
+
+fn times_after(rate: Rate, areas: [F64]) -> List<Duration?> {
+  var position = Position.start()
+  areas.map(area => rate.advance(edit position, area))
+}
+
+test "a step of no area never lands where the rate is zero" {
+  expect times_after(Rate.repeating(hill), [0.0, 56.0]) == [10s + 1us, 30s + 1us]
+}
+
+test "a step that ends just short of a span's end stays inside it" {
+  rate = Rate.once([:slope(each(0.0, 3.0), each(0.0, 3.0), end_of_time - 1us)])
+  total = rate.expected(0s, end_of_time)
+  if total > 0.0 {
+    expect times_after(rate, [total.nextafter(0.0)]) is [some(time)] and rate.at(time) > 0.0
+  }
+}
+
+test "a step skips any number of laps at once" {
+  rate = Rate.repeating([:flat(0.0, 1s), :flat(0.5.powi(30), 1s)])
+  expect times_after(rate, [64.0]) == [(1 << 36) * 2s + 1s]
+}
+
+test "there's no time for an area that never comes" {
+  expect times_after(Rate.once(hill), [56.0]) == [none]
+  expect times_after(Rate.constant(each(0.0, 5e-324, 1e-30, 1e-13)), [1.0]) == [none]
+}
+
+test "slopes of any height have the same shape" {
+  height = each(1e-300, 1.0, 1e100)
+  rate = Rate.once([:slope(0.0, height, 2s)])
+  expect times_after(rate, [height / 4.0]) is [some(time)] and (time - 1s).abs() <= 1us
+}
+
+test "advancing undoes `expected`" (opening: Sketch, cycle: Sketch, steps: List<u8>) {
+  rate = Rate(pieces_of(opening), pieces_of(cycle))
+  var position = Position.start(), area = 0.0
+  for step in steps {
+    area += F64(step) / 8.0
+    time = rate.advance(edit position, F64(step) / 8.0) else {
+      expect rate.expected(0s, end_of_time) <= area + 1e-9
+      return
+    }
+
+    expect rate.at(time) > 0.0
+    expect rate.expected(0s, time) - 1e-9 <= area <= rate.expected(0s, time + 1us) + 1e-9
+  }
+}

@@ -20,6 +20,7 @@ internal type Span {
   from: F64,
   to: F64,
 } where 0s <= start < end < end_of_time
+  claim @from == @to or @end - @start >= 2us
 
 internal fn Span.new(piece: Piece, start: Duration) -> Span fails Problem {
   require start >= 0s
@@ -63,6 +64,28 @@ internal fn Span.expected(self, from: Duration, to: Duration) -> F64 {
   // What a slope up from zero owes for its first microsecond arrives in its second.
   low = if from <= first { @start } else { from }
   (@height_at(low) + @height_at(high)) / 2.0 * (high - low).float_seconds()
+}
+
+// The microsecond in which this share of the span's arrivals is expected to have come.
+internal fn Span.time_at(self, share: F64) -> Duration {
+  claim @start <= result < @end and @rate_at(result) > 0.0
+
+  first = @first_busy_time() else panic("an arrival was placed in a span with no arrivals")
+  length = (@end - @start).micros()
+
+  // Rounding can carry a share that's just short of 1 to the end, which is in the next span.
+  offset = (@fraction_at(share) * F64(length)).to_int_clamped(0, length - 1)
+  max(@start + offset * 1us, first)
+}
+
+// The fraction of the span's length that has this share of its area. On a slope that's the root of
+// a quadratic, in the form that subtracts nothing. The rates are scaled so that their squares can't
+// both underflow.
+fn Span.fraction_at(self, share: F64) -> F64 {
+  if @from == @to or share == 0.0 { return share }
+  peak = max(@from, @to)
+  (from, to) = (@from / peak, @to / peak)
+  share * (from + to) / (from + (from * from * (1.0 - share) + to * to * share).sqrt())
 }
 
 // The height of the span's line. It's measured from the lower end, so that it stays accurate as it

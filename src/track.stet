@@ -6,21 +6,29 @@ import ./span { Piece, Span }
 // Its times count from its own start. Its rate is zero outside its spans.
 internal type Track {
   spans: List<Span>,
+  totals: List<F64>,  // The expected number of arrivals before each span, and then in all.
   internal readonly length: Duration,
-  internal readonly total: F64,  // The expected number of arrivals in the whole track.
-} where length >= 0s
+} where length >= 0s and totals.size == spans.size + 1
+  claim every span in @spans { span.end <= @length }
+  claim every i in 0..@spans.size {
+    every j in 0..i { @spans[j].end <= @spans[i].start }
+  }
 
 internal fn Track.new(pieces: [Piece]) -> Track fails Problem {
-  var spans = List<Span>(), length = 0s, total = 0.0
+  var spans = List<Span>(), length = 0s
+  var totals: List<F64> = [0.0]
   for piece in pieces {
     span = Span(piece, start: length)
     length = span.end
-    total += span.expected(span.start, span.end)
+    totals.push(totals[spans.size] + span.expected(span.start, span.end))
     spans.push(span)
   }
 
-  Track { spans, length, total }
+  Track { spans, totals, length }
 }
+
+// The expected number of arrivals in the whole track.
+internal fn Track.total(self) -> F64 { @totals[@spans.size] }
 
 internal fn Track.rate_at(self, time: Duration) -> F64 {
   span = @spans.get(@count_ended_by(time)) else return 0.0
@@ -37,6 +45,16 @@ internal fn Track.expected(self, from: Duration, to: Duration) -> F64 {
   }
 
   sum
+}
+
+// The microsecond in which the area under the rate passes `area`, which must be under the total.
+internal fn Track.time_at(self, area: F64) -> Duration {
+  claim 0s <= result < @length and @rate_at(result) > 0.0
+
+  next = @totals.partition_point(total => total <= area)
+  if not 0 < next < @totals.size { panic("an arrival was placed outside its track") }
+  (before, after) = (@totals[next - 1], @totals[next])
+  @spans[next - 1].time_at((area - before) / (after - before))
 }
 
 fn Track.count_ended_by(self, time: Duration) -> Int {
