@@ -4,8 +4,12 @@ pub module
 
 must only panic explicitly
 
+import ./src/event
+import ./src/events
+import ./src/model
 import ./src/problem
 import ./src/rate
+import ./src/source
 import ./src/span
 
 // A flat or sloping stretch of a rate.
@@ -13,6 +17,18 @@ pub type Piece = span.Piece
 
 // Arrivals per second, as a function of the time since the start.
 pub type Rate = rate.Rate
+
+// Where spontaneous events of one kind come from. A Kind is a type of your own, or a Text.
+pub type Source<Kind: Owned> = source.Source<Kind>
+
+// A whole description of traffic, from which any number of runs can be made.
+pub type Model<Kind: Owned + Copy + Key> = model.Model<Kind>
+
+// One run, which is read an event or a window at a time.
+pub type Events<Kind: Owned + Copy> = events.Events<Kind>
+
+pub type Event<Kind: Owned> = event.Event<Kind>
+pub type Cause = event.Cause
 
 // Why a description of traffic was refused.
 pub type Problem = problem.Problem

@@ -1,0 +1,43 @@
+// One run of a model, which makes each event when it's asked for.
+
+import random
+
+import ./event { Event }
+import ./source { Arrivals, Source }
+import ./span { end_of_time }
+
+// A copy goes on to give the same events as the original.
+pub type Events<Kind: Owned + Copy> { arrivals: Arrivals<Kind>, next_id: Int }
+
+internal fn Events.new(take sources: List<Source<Kind>>, edit rng: random.Rng) -> Events<Kind> {
+  Events { arrivals: Arrivals.new(sources, edit rng), next_id: 0 }
+}
+
+// The time of the next event, or none if there will be no more.
+pub fn Events.next_time(self) -> Duration? {
+  time = @arrivals.next_time()
+  if time < end_of_time { time } else { none }
+}
+
+pub Events<Kind: Owned + Copy> is Iterator {
+  // Returns the next event, or none if there will be no more.
+  fn next(edit self) -> Event<Kind>? {
+    time = try @next_time()
+    id = @next_id
+    @next_id += 1
+    source = @arrivals.pop()
+    Event { id, time, kind: @arrivals.sources[source].kind, cause: :spontaneous(source) }
+  }
+}
+
+// Returns the next event if it comes before `end`. Otherwise it's left for a later call.
+pub fn Events.next_before(edit self, end: Duration) -> Event<Kind>? {
+  if @next_time() is some(time) and time < end { @next() } else { none }
+}
+
+// Returns all the unread events that come before `end`.
+pub fn Events.until(edit self, end: Duration) -> List<Event<Kind>> {
+  var window = List<Event<Kind>>()
+  while @next_before(end) is some(event) { window.push(event) }
+  window
+}

@@ -1,0 +1,78 @@
+// Spontaneous events: the arrivals of several sources, merged in time order.
+
+import random
+
+import ./rate { Position, Rate }
+import ./span { end_of_time }
+
+// Brings events of one kind at random, at the given rate.
+pub data Source<Kind: Owned> { kind: Kind, rate: Rate }
+
+// Each source has its own generator, so that a change to the rest of the model leaves its arrivals
+// as they were.
+type Cursor { rng: random.Rng, position: Position }
+
+// The next arrival of a source.
+type Due { time: Duration, source: Size }
+
+internal type Arrivals<Kind: Owned> {
+  internal readonly sources: List<Source<Kind>>,
+  cursors: List<Cursor>,
+  queue: Heap<Due>,
+}
+  claim @cursors.size == @sources.size
+  claim is_heap(@queue.items(), is_earlier)
+  claim every due in @queue.items() { can_arrive(@sources, due.source, due.time) }
+
+internal fn Arrivals.new(take sources: List<Source<Kind>>, edit rng: random.Rng) -> Arrivals<Kind> {
+  claim identical(result.sources, old sources)
+
+  var cursors = List<Cursor>(), queue = Heap<Due>()
+  for index, source in sources {
+    var cursor = Cursor { rng: random.new(rng.next()), position: Position.start() }
+    if cursor.draw_time(source.rate) is some(time) {
+      queue.push(Due { time, source: index }, is_earlier)
+    }
+
+    cursors.push(cursor)
+  }
+
+  Arrivals { sources, cursors, queue }
+}
+
+// The time of the next event, or the end of time if there are no more.
+internal fn Arrivals.next_time(self) -> Duration { @queue.peek()?.time else end_of_time }
+
+// Uses up the next event, and returns the index of its source.
+internal fn Arrivals.pop(edit self) -> Size {
+  require @next_time() < end_of_time
+
+  claim can_arrive(@sources, result, (old self).next_time())
+  claim @next_time() >= (old self).next_time()
+  claim identical(@sources, old @sources)
+
+  Due { time, source } = copy (@queue.peek() else never)
+  if @cursors[source].draw_time(@sources[source].rate) is some(next) {
+    // On a slope, rounding can put two arrivals that are very close in the wrong order.
+    @queue.replace_first(Due { time: max(next, time), source }, is_earlier)
+  } else {
+    @queue.pop(is_earlier)
+  }
+
+  source
+}
+
+fn Cursor.draw_time(edit self, rate: Rate) -> Duration? {
+  rate.advance(edit @position, -(1.0 - @rng.float()).ln())
+}
+
+fn is_earlier(a: Due, b: Due) -> Bool { (a.time, a.source) < (b.time, b.source) }
+
+// Whether there's such a source, and its rate is above zero at this time.
+internal spec fn can_arrive<Kind: Owned>(
+  sources: [Source<Kind>],
+  source: Int,
+  time: Duration,
+) -> Bool {
+  0 <= source < sources.size and 0s <= time < end_of_time and sources[source].rate.at(time) > 0.0
+}
