@@ -4,6 +4,7 @@ pub module
 
 must only panic explicitly
 
+import ./src/batch
 import ./src/event
 import ./src/events
 import ./src/model
@@ -17,6 +18,9 @@ pub type Piece = span.Piece
 
 // Arrivals per second, as a function of the time since the start.
 pub type Rate = rate.Rate
+
+// How many events one arrival brings.
+pub type Batch = batch.Batch
 
 // Where spontaneous events of one kind come from. A Kind is a type of your own, or a Text.
 pub type Source<Kind: Owned> = source.Source<Kind>

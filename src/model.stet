@@ -18,7 +18,9 @@ pub fn Model.events(self, edit rng: random.Rng) -> Events<Kind> { Events.new(@so
 pub fn Model.expected_spontaneous(self, from: Duration, to: Duration, kind: Kind? = none) -> F64 {
   var sum = 0.0
   for source in @sources {
-    if kind is none or kind == source.kind { sum += source.rate.expected(from, to) }
+    if kind is none or kind == source.kind {
+      sum += source.rate.expected(from, to) * source.batch.mean
+    }
   }
 
   sum

@@ -1,6 +1,12 @@
 // The reasons for which a description of traffic is refused.
 
-pub type Problem = bad_rate(F64) | piece_too_short(Duration) | pieces_too_long
+pub type Problem =
+  | bad_rate(F64)
+  | piece_too_short(Duration)
+  | pieces_too_long
+  | bad_batch_size(Int)
+  | bad_batch_weights
+  | reversed_range
 
 Problem is Shown {
   fn text(self) -> Text {
@@ -10,6 +16,10 @@ Problem is Shown {
         "a piece must last at least 1us, or 2us if it slopes, and not {length}"
       :pieces_too_long =>
         "the pieces last longer than a Duration can hold, which is about 36,000 years"
+      :bad_batch_size(size) => "a batch must have at least 1 event, and not {size}"
+      :bad_batch_weights =>
+        "a batch's weights can't be negative, and their total must be finite and above 0"
+      :reversed_range => "the low end of a range can't be above its high end"
     }
   }
 }

@@ -2,15 +2,20 @@
 
 import random
 
+import ./batch { Batch }
 import ./rate { Position, Rate }
 import ./span { end_of_time }
 
-// Brings events of one kind at random, at the given rate.
-pub data Source<Kind: Owned> { kind: Kind, rate: Rate }
+// Brings events of one kind at random, in batches that arrive at the given rate.
+pub data Source<Kind: Owned> { kind: Kind, rate: Rate, batch: Batch = Batch.single() }
 
 // Each source has its own generator, so that a change to the rest of the model leaves its arrivals
 // as they were.
-type Cursor { rng: random.Rng, position: Position }
+type Cursor {
+  rng: random.Rng,
+  position: Position,
+  left_in_batch: Int = 0,  // It's zero until the batch's first event is taken.
+} where left_in_batch >= 0
 
 // The next arrival of a source.
 type Due { time: Duration, source: Size }
@@ -52,7 +57,15 @@ internal fn Arrivals.pop(edit self) -> Size {
   claim identical(@sources, old @sources)
 
   Due { time, source } = copy (@queue.peek() else never)
-  if @cursors[source].draw_time(@sources[source].rate) is some(next) {
+  edit cursor = @cursors[source]
+  if cursor.left_in_batch == 0 {
+    cursor.left_in_batch = @sources[source].batch.draw(edit cursor.rng)
+  }
+
+  cursor.left_in_batch -= 1
+  if cursor.left_in_batch > 0 { return source }
+
+  if cursor.draw_time(@sources[source].rate) is some(next) {
     // On a slope, rounding can put two arrivals that are very close in the wrong order.
     @queue.replace_first(Due { time: max(next, time), source }, is_earlier)
   } else {
