@@ -5,6 +5,7 @@ pub module
 must only panic explicitly
 
 import ./src/batch
+import ./src/delay
 import ./src/event
 import ./src/events
 import ./src/model
@@ -24,6 +25,9 @@ pub type Batch = batch.Batch
 
 // Where spontaneous events of one kind come from. A Kind is a type of your own, or a Text.
 pub type Source<Kind: Owned> = source.Source<Kind>
+
+// How long after its parent a child comes.
+pub type Delay = delay.Delay
 
 // A whole description of traffic, from which any number of runs can be made.
 pub type Model<Kind: Owned + Copy + Key> = model.Model<Kind>

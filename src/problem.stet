@@ -6,6 +6,7 @@ pub type Problem =
   | pieces_too_long
   | bad_batch_size(Int)
   | bad_batch_weights
+  | negative_delay(Duration)
   | reversed_range
 
 Problem is Shown {
@@ -19,6 +20,7 @@ Problem is Shown {
       :bad_batch_size(size) => "a batch must have at least 1 event, and not {size}"
       :bad_batch_weights =>
         "a batch's weights can't be negative, and their total must be finite and above 0"
+      :negative_delay(delay) => "a delay can't be negative, as {delay} is"
       :reversed_range => "the low end of a range can't be above its high end"
     }
   }

@@ -1,0 +1,36 @@
+// How long after its parent a child comes.
+
+import ./problem { Problem }
+
+type Wait = Duration where it >= 0s
+type Shape = between(low: Wait, high: Wait) | exponential(mean: Wait)
+
+pub type Delay { shape: Shape }
+  claim if @shape is :between(low, high) { low <= high }
+
+pub fn Delay.exactly(wait: Duration) -> Delay fails Problem { Delay.between(wait, wait) }
+
+// Each microsecond from `low` to `high`, including both, is equally likely.
+pub fn Delay.between(low: Duration, high: Duration) -> Delay fails Problem {
+  if low < 0s { fail :negative_delay(low) }
+  if high < low { fail :reversed_range }
+  Delay { shape: :between(low, high) }
+}
+
+// The rate of children jumps at the parent's time and then fades, as in a classic Hawkes process.
+pub fn Delay.exponential(mean: Duration) -> Delay fails Problem {
+  if mean < 0s { fail :negative_delay(mean) }
+  Delay { shape: :exponential(mean) }
+}
+
+// The delay within which this share of children come, or none if a Duration can't hold it.
+internal fn Delay.quantile(self, share: F64) -> Duration? {
+  match @shape {
+    :between(low, high) => {
+      // Rounding can carry a share that's just short of 1 past the last microsecond.
+      width = (high - low).micros()
+      low + (share * F64(width + 1)).to_int_clamped(0, width) * 1us
+    }
+    :exponential(mean) => Duration.from_float_seconds(-(-share).log1p() * mean.float_seconds())
+  }
+}
