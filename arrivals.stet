@@ -13,6 +13,7 @@ import ./src/problem
 import ./src/rate
 import ./src/source
 import ./src/span
+import ./src/trigger
 
 // A flat or sloping stretch of a rate.
 pub type Piece = span.Piece
@@ -29,11 +30,14 @@ pub type Source<Kind: Owned> = source.Source<Kind>
 // How long after its parent a child comes.
 pub type Delay = delay.Delay
 
+// How strongly one kind of event provokes another, or more of its own.
+pub type Trigger<Kind: Owned> = trigger.Trigger<Kind>
+
 // A whole description of traffic, from which any number of runs can be made.
 pub type Model<Kind: Owned + Copy + Key> = model.Model<Kind>
 
 // One run, which is read an event or a window at a time.
-pub type Events<Kind: Owned + Copy> = events.Events<Kind>
+pub type Events<Kind: Owned + Copy + Key> = events.Events<Kind>
 
 pub type Event<Kind: Owned> = event.Event<Kind>
 pub type Cause = event.Cause

@@ -2,7 +2,7 @@
 
 import ./problem { Problem }
 
-type Wait = Duration where it >= 0s
+internal type Wait = Duration where it >= 0s
 type Shape = between(low: Wait, high: Wait) | exponential(mean: Wait)
 
 pub type Delay { shape: Shape }
@@ -24,13 +24,16 @@ pub fn Delay.exponential(mean: Duration) -> Delay fails Problem {
 }
 
 // The delay within which this share of children come, or none if a Duration can't hold it.
-internal fn Delay.quantile(self, share: F64) -> Duration? {
+internal fn Delay.quantile(self, share: F64) -> Wait? {
   match @shape {
     :between(low, high) => {
       // Rounding can carry a share that's just short of 1 past the last microsecond.
       width = (high - low).micros()
       low + (share * F64(width + 1)).to_int_clamped(0, width) * 1us
     }
-    :exponential(mean) => Duration.from_float_seconds(-(-share).log1p() * mean.float_seconds())
+    :exponential(mean) => {
+      wait = try Duration.from_float_seconds(-(-share).log1p() * mean.float_seconds())
+      Wait.of(wait) else panic("a share of children is negative")
+    }
   }
 }

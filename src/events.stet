@@ -5,28 +5,44 @@ import random
 import ./event { Event }
 import ./source { Arrivals, Source }
 import ./span { end_of_time }
+import ./trigger { Children, Trigger }
 
 // A copy goes on to give the same events as the original.
-pub type Events<Kind: Owned + Copy> { arrivals: Arrivals<Kind>, next_id: Int }
+pub type Events<Kind: Owned + Copy + Key> {
+  arrivals: Arrivals<Kind>,
+  children: Children<Kind>,
+  next_id: Int,
+}
 
-internal fn Events.new(take sources: List<Source<Kind>>, edit rng: random.Rng) -> Events<Kind> {
-  Events { arrivals: Arrivals.new(sources, edit rng), next_id: 0 }
+internal fn Events.new(
+  take sources: List<Source<Kind>>,
+  take triggers: List<Trigger<Kind>>,
+  edit rng: random.Rng,
+) -> Events<Kind> {
+  // The children's seed is taken first, so that it doesn't depend on the number of sources.
+  children = Children.new(triggers, edit rng)
+  Events { arrivals: Arrivals.new(sources, edit rng), children, next_id: 0 }
 }
 
 // The time of the next event, or none if there will be no more.
 pub fn Events.next_time(self) -> Duration? {
-  time = @arrivals.next_time()
+  time = min(@arrivals.next_time(), @children.next_time())
   if time < end_of_time { time } else { none }
 }
 
-pub Events<Kind: Owned + Copy> is Iterator {
+pub Events<Kind: Owned + Copy + Key> is Iterator {
   // Returns the next event, or none if there will be no more.
   fn next(edit self) -> Event<Kind>? {
     time = try @next_time()
-    id = @next_id
+    event = if @arrivals.next_time() == time {
+      @arrivals.pop(@next_id)
+    } else {
+      @children.pop(@next_id)
+    }
+
     @next_id += 1
-    source = @arrivals.pop()
-    Event { id, time, kind: @arrivals.sources[source].kind, cause: :spontaneous(source) }
+    @children.provoke(event)
+    event
   }
 }
 

@@ -8,6 +8,8 @@ pub type Problem =
   | bad_batch_weights
   | negative_delay(Duration)
   | reversed_range
+  | bad_strength(F64)
+  | runaway(kinds: List<Text>)
 
 Problem is Shown {
   fn text(self) -> Text {
@@ -22,6 +24,9 @@ Problem is Shown {
         "a batch's weights can't be negative, and their total must be finite and above 0"
       :negative_delay(delay) => "a delay can't be negative, as {delay} is"
       :reversed_range => "the low end of a range can't be above its high end"
+      :bad_strength(strength) =>
+        "a trigger's strength must be finite and at least 0, and not {strength}"
+      :runaway(kinds) => "the feedback through {kinds.join(", ")} would grow forever"
     }
   }
 }

@@ -3,6 +3,8 @@
 import random
 
 import ./batch { Batch }
+import ./draws { draw_exponential }
+import ./event { Event }
 import ./rate { Position, Rate }
 import ./span { end_of_time }
 
@@ -20,7 +22,7 @@ type Cursor {
 // The next arrival of a source.
 type Due { time: Duration, source: Size }
 
-internal type Arrivals<Kind: Owned> {
+internal type Arrivals<Kind: Owned + Copy> {
   internal readonly sources: List<Source<Kind>>,
   cursors: List<Cursor>,
   queue: Heap<Due>,
@@ -48,11 +50,12 @@ internal fn Arrivals.new(take sources: List<Source<Kind>>, edit rng: random.Rng)
 // The time of the next event, or the end of time if there are no more.
 internal fn Arrivals.next_time(self) -> Duration { @queue.peek()?.time else end_of_time }
 
-// Uses up the next event, and returns the index of its source.
-internal fn Arrivals.pop(edit self) -> Size {
+// Uses up the next event, and returns it with this id.
+internal fn Arrivals.pop(edit self, id: Int) -> Event<Kind> {
   require @next_time() < end_of_time
 
-  claim can_arrive(@sources, result, (old self).next_time())
+  claim result.id == id and result.time == (old self).next_time()
+  claim result.cause is :spontaneous(source) and can_arrive(@sources, source, result.time)
   claim @next_time() >= (old self).next_time()
   claim identical(@sources, old @sources)
 
@@ -63,20 +66,21 @@ internal fn Arrivals.pop(edit self) -> Size {
   }
 
   cursor.left_in_batch -= 1
-  if cursor.left_in_batch > 0 { return source }
-
-  if cursor.draw_time(@sources[source].rate) is some(next) {
-    // On a slope, rounding can put two arrivals that are very close in the wrong order.
-    @queue.replace_first(Due { time: max(next, time), source }, is_earlier)
-  } else {
-    @queue.pop(is_earlier)
+  if cursor.left_in_batch == 0 {
+    if cursor.draw_time(@sources[source].rate) is some(next) {
+      // On a slope, rounding can put two arrivals that are very close in the wrong order.
+      @queue.replace_first(Due { time: max(next, time), source }, is_earlier)
+    } else {
+      @queue.pop(is_earlier)
+    }
   }
 
-  source
+  kind = @sources[source].kind
+  Event { id, time, kind, cause: :spontaneous(source), root: id, generation: 0 }
 }
 
 fn Cursor.draw_time(edit self, rate: Rate) -> Duration? {
-  rate.advance(edit @position, -(1.0 - @rng.float()).ln())
+  rate.advance(edit @position, draw_exponential(edit @rng))
 }
 
 fn is_earlier(a: Due, b: Due) -> Bool { (a.time, a.source) < (b.time, b.source) }

@@ -1,0 +1,108 @@
+// Provoked events: the children that are still to come, in time order.
+//
+// The children that one trigger gives one parent are a brood. They're the points of a Poisson
+// process of rate 1 between 0 and the trigger's strength, each turned into a delay. That makes them
+// in time order, so only a brood's next child has to be kept, however large it is.
+
+import random
+
+import ./delay { Delay }
+import ./draws { draw_exponential }
+import ./event { Event }
+import ./span { end_of_time }
+
+// Each event of the parent kind provokes a random number of the child kind, which is `strength` on
+// average. Each child has its own delay.
+pub data Trigger<Kind: Owned> { parent: Kind, child: Kind, strength: F64, delay: Delay }
+
+// What a child inherits.
+type Parent { id: Int, time: Duration, root: Int, generation: Int }
+
+// A brood's next child, which is at `point` on the way from 0 to the trigger's strength.
+type Brood { time: Duration, parent: Parent, trigger: Size, point: F64 }
+
+internal type Children<Kind: Owned + Copy + Key> {
+  triggers: List<Trigger<Kind>>,
+  triggers_by_parent: Map<Kind, List<Size>>,
+  rng: random.Rng,
+  queue: Heap<Brood>,
+}
+  claim every _, indexes in @triggers_by_parent {
+    every index in indexes { index < @triggers.size }
+  }
+  claim is_heap(@queue.items(), is_earlier)
+  claim every brood in @queue.items() {
+    brood.trigger < @triggers.size and brood.time < end_of_time
+  }
+
+internal fn Children.new(
+  take triggers: List<Trigger<Kind>>,
+  edit rng: random.Rng,
+) -> Children<Kind> {
+  var triggers_by_parent = Map<Kind, List<Size>>()
+  for index, trigger in triggers {
+    triggers_by_parent.get_or_insert(trigger.parent, []).push(index)
+  }
+
+  Children { triggers, triggers_by_parent, rng: random.new(rng.next()), queue: Heap() }
+}
+
+// The time of the next child, or the end of time if there's none to come.
+internal fn Children.next_time(self) -> Duration { @queue.peek()?.time else end_of_time }
+
+// Schedules the first child of each of an event's broods.
+internal fn Children.provoke(edit self, event: Event<Kind>) {
+  indexes = @triggers_by_parent.get(event.kind) else return
+  parent = Parent { id: event.id, time: event.time, root: event.root, generation: event.generation }
+
+  // An exponential gap has no memory, so what overshoots one trigger is a fair draw for the next.
+  var point = draw_exponential(edit @rng)
+  for index in indexes {
+    trigger = @triggers[index]
+    if point >= trigger.strength {
+      point -= trigger.strength
+      continue
+    }
+
+    if trigger.child_time(parent.time, point) is some(time) {
+      @queue.push(Brood { time, parent, trigger: index, point }, is_earlier)
+    }
+
+    point = draw_exponential(edit @rng)
+  }
+}
+
+// Uses up the next child, and returns it with this id.
+internal fn Children.pop(edit self, id: Int) -> Event<Kind> {
+  require @next_time() < end_of_time
+
+  brood = copy (@queue.peek() else never)
+  parent = brood.parent
+  trigger = @triggers[brood.trigger]
+  point = brood.point + draw_exponential(edit @rng)
+  if point < trigger.strength and trigger.child_time(parent.time, point) is some(time) {
+    // Rounding can put two children that are very close in the wrong order.
+    @queue.replace_first(Brood { ..brood, time: max(time, brood.time), point }, is_earlier)
+  } else {
+    @queue.pop(is_earlier)
+  }
+
+  Event {
+    id,
+    time: brood.time,
+    kind: trigger.child,
+    cause: :provoked(parent.id, brood.trigger),
+    root: parent.root,
+    generation: parent.generation + 1,
+  }
+}
+
+// The time of the child at this point of a brood, or none if time ends first.
+fn Trigger.child_time(self, parent_time: Duration, point: F64) -> Duration? {
+  time = parent_time + (try @delay.quantile(point / @strength))
+  if time < end_of_time { time } else { none }
+}
+
+fn is_earlier(a: Brood, b: Brood) -> Bool {
+  (a.time, a.parent.id, a.trigger) < (b.time, b.parent.id, b.trigger)
+}

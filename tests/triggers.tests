@@ -1,0 +1,109 @@
+import arrivals { Batch, Delay, Model, Problem, Rate, Source, Trigger }
+
+import ./helpers { Kind, is_plausible, run }
+
+fn trigger(parent: Kind, child: Kind, strength: F64, delay: Delay) -> Trigger<Kind> {
+  Trigger { parent, child, strength, delay }
+}
+
+// About 2,000 visits, all in the first ten seconds.
+fn visits() -> Source<Kind> {
+  Source { kind: :visit, rate: Rate.once([:flat(200.0, 10s)]) }
+}
+
+test "each trigger gives each parent a Poisson number of children" {
+  all = run(
+    Model(
+      [visits()],
+      [
+        trigger(:visit, :click, 2.0, Delay.exponential(1s)),
+        trigger(:visit, :retry, 0.0, Delay.exactly(0s)),
+        trigger(:visit, :retry, 0.5, Delay.exactly(1m)),
+      ],
+    ),
+    seed: 1,
+  ).list()
+
+  (kind, strength) = each((Kind.click, 2.0), (Kind.retry, 0.5))
+  var brood_sizes = Map<Int, Int>()
+  for event in all {
+    if event.kind == :visit { brood_sizes[event.id] = 0 }
+    if event.kind == kind { brood_sizes.increment(event.root) }
+  }
+
+  var mean = F64(brood_sizes.size) * (-strength).exp()
+  for size in 0..5 {
+    expect is_plausible(brood_sizes.count((_, other) => other == size), mean, variance: mean)
+    mean *= strength / F64(size + 1)
+  }
+}
+
+test "children come after the delays that were asked for" {
+  (delay, median) = each((Delay.exponential(1m), 41.589s), (Delay.between(10s, 20s), 15s))
+  all = run(Model([visits()], [trigger(:visit, :click, 3.0, delay)]), seed: 2).list()
+  waits = all.filter_map(event => event.time - all[try event.parent()].time)
+  half = F64(waits.size) / 2.0
+  expect is_plausible(waits.count(wait => wait < median), half, variance: half / 2.0)
+}
+
+test "a burst has the size that its strength implies" {
+  all = run(Model([visits()], [trigger(:visit, :visit, 0.75, Delay.exponential(1s))]), seed: 3)
+    .list()
+
+  // For a strength s, a burst's size has mean 1 / (1 - s) and variance s / (1 - s)^3.
+  bursts = F64(all.count(event => event.parent() is none))
+  expect is_plausible(all.size, 4.0 * bursts, variance: 48.0 * bursts)
+  expect all.any(event => event.generation >= 10)
+}
+
+test "a huge brood is made a child at a time" {
+  var events = run(Model([visits()], [trigger(:visit, :click, 1e300, Delay.exactly(0s))]), seed: 4)
+  expect events.next()?.kind == :visit
+  for _ in 0..1000 { expect events.next()?.parent() == 0 }
+}
+
+test "in one microsecond, a batch comes first, and then children in their parents' order" {
+  source = Source { ..visits(), batch: Batch.exactly(3) }
+  var events = run(Model([source], [trigger(:visit, :click, 9.0, Delay.exactly(0s))]), seed: 5)
+  time = events.next_time() else panic("no events")
+  parents = events.until(time + 1us).map(event => event.parent() else -1)
+  expect parents.is_sorted() and parents[2..4] == [-1, 0] and parents.last() == 2
+}
+
+test "a child that's due after the end of time never comes" {
+  delay = Delay.exactly(Duration.from_seconds(Int.max_value()))
+  all = run(Model([visits()], [trigger(:visit, :click, 1.0, delay)]), seed: 6).list()
+  expect all.size > 0 and all.all(event => event.kind == :visit)
+}
+
+test "triggers and later sources leave a source's arrivals as they were" {
+  busy = Model([visits(), visits()], [trigger(:visit, :visit, 0.5, Delay.exactly(1s))])
+  expect run(busy, seed: 7).filter(event => event.cause == :spontaneous(0)).map(event => event.time)
+    == run(Model([visits()]), seed: 7).map(event => event.time)
+}
+
+test "feedback that would grow forever is refused, and its kinds are named" {
+  delay = Delay.exactly(1s)
+  triggers = [
+    trigger(:visit, :click, 3.0, delay),
+    trigger(:click, :retry, 0.5, delay),
+    trigger(:retry, :click, 2.0, delay),
+  ]
+  expect Model([visits()], triggers) fails :runaway(["click", "retry"])
+  expect Model([], triggers) fails :runaway(_)
+  expect "{Problem.runaway(["click", "retry"])}"
+    == "the feedback through click, retry would grow forever"
+}
+
+test "a strength that's out of range is refused" {
+  bad = trigger(:visit, :click, each(-0.1, F64.nan(), F64.infinity()), Delay.exactly(1s))
+  expect Model([visits()], [bad]) fails :bad_strength(_)
+}
+
+test "a kind can be a Text" {
+  model = Model<Text>(
+    [],
+    [Trigger { parent: "ping", child: "pong", strength: 1.0, delay: Delay.exactly(1s) }],
+  )
+  expect model.expected_spontaneous(0s, 1h, kind: "ping") == 0.0
+}
