@@ -1,0 +1,93 @@
+// The rules that every run must keep, tried on random models.
+import arrivals { Batch, Delay, Event, Model, Piece, Rate, Source, Trigger }
+import random
+
+import ./helpers { Kind, run }
+
+fn random_kind(edit rng: random.Rng) -> Kind { Kind.all[rng.below(Kind.all.size)] }
+
+fn random_pieces(edit rng: random.Rng, unit: Duration) -> List<Piece> {
+  per_unit = 1.0 / unit.float_seconds()
+  List.filled_by(
+    rng.below(4),
+    _ => Piece.slope(
+      from: F64(rng.below(2)) * per_unit,
+      to: F64(rng.below(3)) * per_unit,
+      length: unit * rng.between(2, 5),
+    ),
+  )
+}
+
+// With a unit of 1us, ties and the edges of pieces come up all the time.
+fn random_model(edit rng: random.Rng, unit: Duration) -> Model<Kind> {
+  sources = List.filled_by(rng.between(1, 3), _ => Source {
+    kind: random_kind(edit rng),
+    rate: Rate(random_pieces(edit rng, unit), random_pieces(edit rng, unit)),
+    batch: Batch.between(1, rng.between(1, 3)),
+  })
+
+  // The strengths add up to less than 1, so the model is never refused.
+  count = rng.below(5)
+  triggers = List.filled_by(count, _ => Trigger {
+    parent: random_kind(edit rng),
+    child: random_kind(edit rng),
+    strength: 0.9 / F64(count),
+    delay: if rng.chance(0.5) {
+      Delay.exponential(unit)
+    } else {
+      Delay.between(0s, unit * rng.below(3))
+    },
+  })
+
+  Model(sources, triggers)
+}
+
+fn expect_true_story(model: Model<Kind>, all: [Event<Kind>], event: Event<Kind>) {
+  match event.cause {
+    :spontaneous(index) => {
+      source = model.sources[index]
+      expect source.rate.at(event.time) > 0.0
+      expect source.rate.expected(event.time, event.time + 1us) > 0.0
+      expect (event.kind, event.root, event.generation) == (source.kind, event.id, 0)
+    }
+    :provoked(id, index) => {
+      (parent, trigger) = (all[id], model.triggers[index])
+      expect parent.id < event.id and parent.time <= event.time
+      expect (parent.kind, event.kind) == (trigger.parent, trigger.child)
+      expect (event.root, event.generation) == (parent.root, parent.generation + 1)
+    }
+  }
+}
+
+test "events are in order, and each has a possible cause" (seed: Int) {
+  var rng = random.new(seed)
+  unit = each(1us, 1s, 1_000_000h)
+  model = random_model(edit rng, unit)
+  var events = run(model, seed)
+  all = events.until(unit * 40)
+  expect all.map(event => event.time).is_sorted()
+  for index, event in all {
+    expect event.id == index
+    expect_true_story(model, all, event)
+  }
+}
+
+type End = Int where -2 <= it <= 40
+type Read = one | one_before(End) | window(End)
+
+test "any way of reading gives the same events as reading once" (seed: Int, reads: List<Read>) {
+  var rng = random.new(seed)
+  unit = each(1us, 1s)
+  model = random_model(edit rng, unit)
+  var in_parts = run(model, seed), at_once = run(model, seed), seen = List<Event<Kind>>()
+  for read in reads {
+    match read {
+      :one => if in_parts.next() is some(event) { seen.push(event) }
+      :one_before(end) => if in_parts.next_before(unit * end) is some(event) { seen.push(event) }
+      :window(end) => seen.append(in_parts.until(unit * end))
+    }
+  }
+
+  end = max(unit * 40, (seen.last()?.time else 0s) + 1us)
+  expect seen + in_parts.until(end) == at_once.until(end)
+}
