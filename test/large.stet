@@ -1,0 +1,63 @@
+// Runs large models, checks their totals and says how long each took.
+import arrivals { Delay, Model, Piece, Rate, Source, Trigger }
+import random
+
+// Reads a window an event at a time, and compares its spontaneous events with the expected number.
+fn read(name: Str, end: Duration, build: fn() -> Model<Int> fails arrivals.Problem) {
+  started = Clock.monotonic()
+  model = build()
+  built = Clock.monotonic()
+
+  var rng = random.new(1)
+  var events = model.events(edit rng), count = 0, spontaneous = 0, now = 0s
+  while events.next_before(end) is some(event) {
+    if event.time < now { panic("{name}: event {event.id} is out of order") }
+    now = event.time
+    count += 1
+    if event.parent() is none { spontaneous += 1 }
+  }
+
+  expected = model.expected_spontaneous(0s, end)
+  if not F64(spontaneous).is_near(expected, 5.0 * expected.sqrt()) {
+    panic("{name}: {spontaneous} spontaneous events, where {expected} were expected")
+  }
+
+  Console.print("{name}: built in {built - started}, {count} events in {Clock.monotonic() - built}")
+}
+
+fn steady() -> Model<Int> { Model([Source { kind: 0, rate: Rate.constant(100_000.0) }]) }
+
+fn piece_for_each_second() -> Model<Int> {
+  day = List.filled_by(86_400, second => Piece.slope(F64(second % 7), F64(second % 11), 1s))
+  Model([Source { kind: 0, rate: Rate.repeating(day) }])
+}
+
+fn many_sources() -> Model<Int> {
+  Model(List.filled_by(100_000, kind => Source { kind, rate: Rate.constant(1.0) }))
+}
+
+fn long_pileups() -> Model<Int> {
+  echo = Trigger { parent: 0, child: 0, strength: 0.9, delay: Delay.exponential(10s) }
+  Model([Source { kind: 0, rate: Rate.constant(10_000.0) }], [echo])
+}
+
+// Each kind provokes the next `reach` kinds, around a ring.
+fn ring(kinds: Int, reach: Int) -> Model<Int> {
+  triggers = List.filled_by(kinds * reach, i => Trigger {
+    parent: i / reach,
+    child: (i / reach + 1 + i % reach) % kinds,
+    strength: 0.9 / F64(reach),
+    delay: Delay.exponential(1s),
+  })
+
+  Model([Source { kind: 0, rate: Rate.constant(100.0) }], triggers)
+}
+
+fn main() {
+  read("steady", 100s, () => steady())
+  read("86,400 pieces", 240h, () => piece_for_each_second())
+  read("100,000 sources", 20s, () => many_sources())
+  read("long pileups", 100s, () => long_pileups())
+  read("a ring of 3,000 kinds", 100s, () => ring(3000, reach: 1))
+  read("1,000 kinds that all provoke each other", 100s, () => ring(1000, reach: 1000))
+}
