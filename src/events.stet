@@ -3,7 +3,7 @@
 import random
 
 import ./event { Event }
-import ./source { Arrivals, Source }
+import ./source { Arrivals, Source, can_arrive }
 import ./span { end_of_time }
 import ./trigger { Children, Trigger }
 
@@ -13,12 +13,15 @@ pub type Events<Kind: Owned + Copy + Key> {
   children: Children<Kind>,
   next_id: Int,
 }
+  claim @next_id >= 0 and @children.parents_precede(@next_id)
 
 internal fn Events.new(
   take sources: List<Source<Kind>>,
   take triggers: List<Trigger<Kind>>,
   edit rng: random.Rng,
 ) -> Events<Kind> {
+  claim result.has_read(old sources, [])
+
   // The children's seed is taken first, so that it doesn't depend on the number of sources.
   children = Children.new(triggers, edit rng)
   Events { arrivals: Arrivals.new(sources, edit rng), children, next_id: 0 }
@@ -33,6 +36,17 @@ pub fn Events.next_time(self) -> Duration? {
 pub Events<Kind: Owned + Copy + Key> is Iterator {
   // Returns the next event, or none if there will be no more.
   fn next(edit self) -> Event<Kind>? {
+    claim result?.time == (old self).next_time()
+    claim identical(@arrivals.sources, old @arrivals.sources)
+    claim if result is some(event) {
+      event.id == old @next_id
+        and @next_id == event.id + 1
+        and @has_none_before(event.time)
+        and has_possible_cause(@arrivals.sources, event)
+    } else {
+      identical(self, old self)
+    }
+
     time = try @next_time()
     event = if @arrivals.next_time() == time {
       @arrivals.pop(@next_id)
@@ -56,4 +70,30 @@ pub fn Events.until(edit self, end: Duration) -> List<Event<Kind>> {
   var window = List<Event<Kind>>()
   while @next_before(end) is some(event) { window.push(event) }
   window
+}
+
+// The claims are written in these terms.
+
+// Whether this is a run of these sources, that has given as many events as these, and has nothing
+// left that's earlier than any of them.
+internal spec fn Events.has_read(self, sources: [Source<Kind>], seen: [Event<Kind>]) -> Bool {
+  identical(@arrivals.sources, sources)
+    and @next_id == seen.size
+    and every event in seen { @has_none_before(event.time) }
+}
+
+internal spec fn Events.has_none_before(self, end: Duration) -> Bool {
+  if @next_time() is some(time) { time >= end } else { true }
+}
+
+// A spontaneous event's source has a rate above zero at its time, and a child's parent has a lower
+// id than its own.
+internal spec fn has_possible_cause<Kind: Owned>(
+  sources: [Source<Kind>],
+  event: Event<Kind>,
+) -> Bool {
+  match event.cause {
+    :spontaneous(source) => can_arrive(sources, source, event.time)
+    :provoked(parent, _) => 0 <= parent < event.id
+  }
 }

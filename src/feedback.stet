@@ -32,7 +32,11 @@ internal fn find_runaway(links: [Link]) -> List<Size>? {
 // The strengths between the kinds of one group.
 fn Matrix.within(group: [Size], links_by_parent: Map<Size, List<Link>>) -> Matrix {
   var columns = Map<Size, Size>()
-  for column, kind in group { columns[kind] = column }
+  for column, kind in group {
+    invariant columns.all((_, it) => it < group.size)
+
+    columns[kind] = column
+  }
 
   var rows = List<List<F64>>()
   for kind in group {

@@ -56,7 +56,8 @@ internal fn Arrivals.pop(edit self, id: Int) -> Event<Kind> {
 
   claim result.id == id and result.time == (old self).next_time()
   claim result.cause is :spontaneous(source) and can_arrive(@sources, source, result.time)
-  claim @next_time() >= (old self).next_time()
+  claim result.generation == 0
+  claim @next_time() >= result.time
   claim identical(@sources, old @sources)
 
   Due { time, source } = copy (@queue.peek() else never)

@@ -16,7 +16,7 @@ import ./span { end_of_time }
 pub data Trigger<Kind: Owned> { parent: Kind, child: Kind, strength: F64, delay: Delay }
 
 // What a child inherits.
-type Parent { id: Int, time: Duration, root: Int, generation: Int }
+type Parent { id: Int, time: Duration, root: Int, generation: Int } where 0 <= generation <= id
 
 // A brood's next child, which is at `point` on the way from 0 to the trigger's strength.
 type Brood { time: Duration, parent: Parent, trigger: Size, point: F64 }
@@ -39,6 +39,8 @@ internal fn Children.new(
   take triggers: List<Trigger<Kind>>,
   edit rng: random.Rng,
 ) -> Children<Kind> {
+  claim result.parents_precede(0)
+
   var triggers_by_parent = Map<Kind, List<Size>>()
   for index, trigger in triggers {
     triggers_by_parent.get_or_insert(trigger.parent, []).push(index)
@@ -52,6 +54,11 @@ internal fn Children.next_time(self) -> Duration { @queue.peek()?.time else end_
 
 // Schedules the first child of each of an event's broods.
 internal fn Children.provoke(edit self, event: Event<Kind>) {
+  proved require 0 <= event.generation <= event.id
+
+  claim @next_time() >= min((old self).next_time(), event.time)
+  claim if (old self).parents_precede(event.id) { @parents_precede(event.id + 1) }
+
   indexes = @triggers_by_parent.get(event.kind) else return
   parent = Parent { id: event.id, time: event.time, root: event.root, generation: event.generation }
 
@@ -75,6 +82,12 @@ internal fn Children.provoke(edit self, event: Event<Kind>) {
 // Uses up the next child, and returns it with this id.
 internal fn Children.pop(edit self, id: Int) -> Event<Kind> {
   require @next_time() < end_of_time
+  proved require @parents_precede(id)
+
+  claim result.id == id and result.time == (old self).next_time()
+  claim result.cause is :provoked(parent, _) and 0 <= parent < id
+  claim 0 <= result.generation <= id
+  claim @next_time() >= result.time and @parents_precede(id)
 
   brood = copy (@queue.peek() else never)
   parent = brood.parent
@@ -105,4 +118,9 @@ fn Trigger.child_time(self, parent_time: Duration, point: F64) -> Duration? {
 
 fn is_earlier(a: Brood, b: Brood) -> Bool {
   (a.time, a.parent.id, a.trigger) < (b.time, b.parent.id, b.trigger)
+}
+
+// Whether every child that's to come has a parent whose id is below this one.
+internal spec fn Children.parents_precede(self, id: Int) -> Bool {
+  every brood in @queue.items() { brood.parent.id < id }
 }
