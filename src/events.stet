@@ -62,13 +62,30 @@ pub Events<Kind: Owned + Copy + Key> is Iterator {
 
 // Returns the next event if it comes before `end`. Otherwise it's left for a later call.
 pub fn Events.next_before(edit self, end: Duration) -> Event<Kind>? {
+  claim (result is none) == (old self).has_none_before(end)
+  claim if result is some(event) {
+    identical((old self).step(), some((event, self)))
+  } else {
+    identical(self, old self)
+  }
+
   if @next_time() is some(time) and time < end { @next() } else { none }
 }
 
 // Returns all the unread events that come before `end`.
 pub fn Events.until(edit self, end: Duration) -> List<Event<Kind>> {
+  // It gives just what that many calls of `next` would, and stops at the first event that's too
+  // late.
+  claim (old self).leads_to(result, self)
+  claim (every event in result { event.time < end }) and @has_none_before(end)
+
   var window = List<Event<Kind>>()
-  while @next_before(end) is some(event) { window.push(event) }
+  while @next_before(end) is some(event) {
+    invariant (old self).leads_to(window, self)
+
+    window.push(event)
+  }
+
   window
 }
 
@@ -96,4 +113,25 @@ internal spec fn has_possible_cause<Kind: Owned>(
     :spontaneous(source) => can_arrive(sources, source, event.time)
     :provoked(parent, _) => 0 <= parent < event.id
   }
+}
+
+// One call of `next`, on a copy, since a claim can't edit anything.
+internal fn Events.step(self) -> (Event<Kind>, Events<Kind>)? {
+  var rest = copy self
+  event = try rest.next()
+  (event, rest)
+}
+
+// The run after this many calls of `next`, or none if it ends before then.
+internal spec fn Events.after(self, count: Int) -> Events<Kind>? {
+  if count <= 0 { self } else { (try (try @after(count - 1)).step()).1 }
+}
+
+// What `next` returns after this many other calls.
+internal spec fn Events.nth(self, index: Int) -> Event<Kind>? { (try (try @after(index)).step()).0 }
+
+// Whether calls of `next` give these events, and leave `rest`.
+internal spec fn Events.leads_to(self, seen: [Event<Kind>], rest: Events<Kind>) -> Bool {
+  identical(@after(seen.size), some(rest))
+    and every i, event in seen { identical(@nth(i), some(event)) }
 }

@@ -2,6 +2,7 @@
 import random
 
 import ./event { Event }
+import ./events { Events }
 import ./model { Model }
 
 // Reads any number of events from a new run of any model.
@@ -33,4 +34,80 @@ pub fn first_events(model: Model<Int>, edit rng: random.Rng, count: Size) -> Lis
   }
 
   seen
+}
+
+// Reading several windows, of which none ends later than the last, gives exactly the same events as
+// reading once. It also leaves the run in the same state, so all that follows is the same too.
+pub fn windows_match_one_read(
+  start: Events<Int>,
+  ends: [Duration],
+  last_end: Duration,
+) -> ProofOnly<Bool> {
+  require every end in ends { end <= last_end }
+
+  claim result
+
+  var in_parts = copy start, seen = List<Event<Int>>()
+  for end in ends {
+    invariant start.leads_to(seen, in_parts) and every event in seen { event.time < last_end }
+
+    read_on(start, edit seen, edit in_parts, end)
+  }
+
+  read_on(start, edit seen, edit in_parts, last_end)
+
+  var at_once = copy start
+  whole = at_once.until(last_end)
+  proof stops_no_sooner(start, seen, in_parts, whole, at_once, last_end)
+  proof stops_no_sooner(start, whole, at_once, seen, in_parts, last_end)
+  proof_only(identical(seen, whole) and identical(in_parts, at_once))
+}
+
+fn read_on(
+  start: Events<Int>,
+  edit seen: List<Event<Int>>,
+  edit events: Events<Int>,
+  end: Duration,
+) {
+  proved require start.leads_to(seen, events)
+
+  claim start.leads_to(seen, events) and events.has_none_before(end)
+  claim every event in seen { event.time < end or (old seen).has(event) }
+
+  window = events.until(end)
+  prove every count in 0..=window.size {
+    identical(start.after(seen.size + count), (old events).after(count))
+  } by {
+    resumes(start, seen.size, old events, count)
+  }
+
+  seen.append(window)
+}
+
+// What follows a read depends only on the state that it left.
+proof fn resumes(start: Events<Int>, done: Int, middle: Events<Int>, count: Int) {
+  require done >= 0, count >= 0, identical(start.after(done), some(middle))
+
+  claim identical(start.after(done + count), middle.after(count))
+
+  if count > 0 { resumes(start, done, middle, count - 1) }
+}
+
+// A read that has reached `end` has as many events as any read that hasn't passed it.
+proof fn stops_no_sooner(
+  start: Events<Int>,
+  seen: [Event<Int>],
+  rest: Events<Int>,
+  other: [Event<Int>],
+  other_rest: Events<Int>,
+  end: Duration,
+) {
+  require start.leads_to(seen, rest), rest.has_none_before(end)
+  require start.leads_to(other, other_rest), every event in other { event.time < end }
+
+  claim seen.size >= other.size
+
+  if seen.size < other.size {
+    prove identical(start.nth(seen.size), some(other[seen.size]))
+  }
 }
