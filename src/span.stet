@@ -48,6 +48,9 @@ fn Span.first_busy_time(self) -> Duration? {
 internal fn Span.rate_at(self, time: Duration) -> F64 {
   require @start <= time < @end
 
+  // It's zero just where both ends are, and at the foot of a slope up from zero.
+  claim (result > 0.0) == (@from > 0.0 or (@to > 0.0 and time > @start))
+
   if @first_busy_time() is not some(first) or time < first { return 0.0 }
 
   // A rate that's too small for a float mustn't be reported as zero.
