@@ -28,19 +28,20 @@ pub fn Batch.between(low: Int, high: Int) -> Batch fails Problem {
 
 // Takes pairs of a size and its weight. Each size is as likely as its share of the total weight.
 pub fn Batch.weighted(choices: [(Int, F64)]) -> Batch fails Problem {
-  var sizes = List<Count>(), weights = List<F64>(), total = 0.0
+  var sizes = List<Count>(), total = 0.0
   for (size, weight) in choices {
     if size < 1 { fail :bad_batch_size(size) }
     if weight < 0.0 { fail :bad_batch_weights }
     sizes.push(size)
-    weights.push(weight)
     total += weight
   }
 
   if not (total > 0.0 and total.is_finite()) { fail :bad_batch_weights }
 
+  // The weights are scaled to add up to 1, since a draw among tiny ones would be badly rounded.
+  weights = choices.map(((_, weight)) => weight / total)
   var mean = 0.0
-  for (size, weight) in choices { mean += F64(size) * (weight / total) }
+  for index, size in sizes { mean += F64(size) * weights[index] }
   Batch { sizes: :weighted(sizes, weights), mean }
 }
 

@@ -34,6 +34,12 @@ test "each size is as likely as its weight" {
   expect has_about(sizes, 1, 3240.0) and has_about(sizes, 10, 360.0)
 }
 
+test "weights may be as small or as large as a float" {
+  weight = each(5e-324, F64.max_value() / 2.0)
+  sizes = sizes_of(Batch.weighted([(1, 0.0), (2, weight), (3, weight), (4, 0.0)]))
+  expect sizes.all(size => size is 2 | 3) and has_about(sizes, 2, 1800.0)
+}
+
 test "the expected number counts every member of a batch" {
   expect batches_of(Batch.between(2, 5)).expected_spontaneous(0s, 1000s).is_near(35.0, 1e-9)
   weighted = Batch.weighted([(1, 9.0), (11, 1.0)])
