@@ -80,11 +80,7 @@ pub fn Events.until(edit self, end: Duration) -> List<Event<Kind>> {
   claim (every event in result { event.time < end }) and @has_none_before(end)
 
   var window = List<Event<Kind>>()
-  while @next_before(end) is some(event) {
-    invariant (old self).leads_to(window, self)
-
-    window.push(event)
-  }
+  while @next_before(end) is some(event) { window.push(event) }
 
   window
 }

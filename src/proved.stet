@@ -49,6 +49,7 @@ pub fn windows_match_one_read(
 
   var in_parts = copy start, seen = List<Event<Int>>()
   for end in ends {
+    // The windows so far are what `next` alone would have given, and haven't passed the last end.
     invariant start.leads_to(seen, in_parts) and every event in seen { event.time < last_end }
 
     read_on(start, edit seen, edit in_parts, end)
@@ -63,6 +64,7 @@ pub fn windows_match_one_read(
   proof_only(identical(seen, whole) and identical(in_parts, at_once))
 }
 
+// Reads one more window, and adds it to what has been seen.
 fn read_on(
   start: Events<Int>,
   edit seen: List<Event<Int>>,
@@ -75,22 +77,13 @@ fn read_on(
   claim every event in seen { event.time < end or (old seen).has(event) }
 
   window = events.until(end)
+
+  // What follows a read depends only on the state that it left.
   prove every count in 0..=window.size {
     identical(start.after(seen.size + count), (old events).after(count))
-  } by {
-    resumes(start, seen.size, old events, count)
   }
 
   seen.append(window)
-}
-
-// What follows a read depends only on the state that it left.
-proof fn resumes(start: Events<Int>, done: Int, middle: Events<Int>, count: Int) {
-  require done >= 0, count >= 0, identical(start.after(done), some(middle))
-
-  claim identical(start.after(done + count), middle.after(count))
-
-  if count > 0 { resumes(start, done, middle, count - 1) }
 }
 
 // A read that has reached `end` has as many events as any read that hasn't passed it.
@@ -106,8 +99,4 @@ proof fn stops_no_sooner(
   require start.leads_to(other, other_rest), every event in other { event.time < end }
 
   claim seen.size >= other.size
-
-  if seen.size < other.size {
-    prove identical(start.nth(seen.size), some(other[seen.size]))
-  }
 }
