@@ -11,3 +11,17 @@
 4. Reading in several windows gives exactly the same events as reading once.
 5. Feedback that would grow forever is refused.
 6. The traffic is what I described: on average, a window has as many spontaneous events as the package said to expect, and each event has as many children as I asked for.
+
+## Other rules
+- Where two pieces meet, the later one gives the rate. Before time zero, every rate is zero.
+- An event's time is rounded down to the microsecond. An arrival in the first microsecond of a slope up from zero is moved to the second, since the rate is zero at that instant, and the expected numbers allow for that.
+- A piece lasts at least 1us, or 2us if it slopes. A rate is from 0 to 1e100 per second, so that its sums can't overflow.
+- Time ends at the longest Duration, about 36,000 years. An event that's due then or later never comes, and a list of pieces that reaches it is refused.
+- A window that's empty or reversed expects no events. Reading up to a time that has already been passed gives none.
+- The events of a batch share one time. Each is spontaneous, and starts its own burst.
+- A child may come where the rate is zero, and in the same microsecond as its parent.
+- Within one microsecond, spontaneous events come first, in the order of their sources, and then children, in the order of their parents.
+- Adding triggers, or sources at the end of the list, leaves the times of the other sources' events as they were for a given seed.
+- Two triggers between the same kinds add up.
+- Feedback within one part in a billion of breaking even is refused, so that strengths such as 0.7, 0.2 and 0.1 count as 1. So is a loop whose mean burst is too large for a float.
+- A runaway loop is refused even if no source feeds it.

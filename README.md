@@ -1,2 +1,85 @@
 # arrivals
-Random arrival times for load tests, with rush hours and sudden pileups. SPEC.md describes it.
+Random arrival times for load tests, with rush hours and sudden pileups. You describe a rate over time, optional batch sizes, and how strongly each kind of event provokes further ones. The package yields timestamped events as you ask for them, each spontaneous or linked to its parent. (It's a Hawkes process, over Poisson sources whose rates vary.)
+
+Add it to a Stet program with `stet add PATH/TO/THIS/FOLDER load/arrivals`.
+
+```stet
+import load/arrivals { Batch, Delay, Model, Rate, Source, Trigger }
+import random
+
+type Kind = request | retry
+
+fn main() {
+  // Rates are in arrivals per second. This one climbs, holds, goes quiet, and starts again.
+  rate = Rate.repeating([
+    :slope(from: 0.0, to: 50.0, length: 1m),
+    :flat(rate: 50.0, length: 1m),
+    :flat(rate: 0.0, length: 1m),
+  ])
+
+  // One request in ten is retried, and retries breed retries. With 1.0 for 0.8, this would fail.
+  model = Model<Kind>([Source { kind: :request, rate, batch: Batch.between(1, 3) }], [
+    Trigger { parent: :request, child: :retry, strength: 0.1, delay: Delay.exactly(2s) },
+    Trigger { parent: :retry, child: :retry, strength: 0.8, delay: Delay.exponential(5s) },
+  ])
+
+  Console.print("expecting {model.expected_spontaneous(0s, 3m)} requests")  // 9000
+
+  var rng = random.new(7)
+  var events = model.events(edit rng)
+  for minute in 1..=3 {
+    Console.print("minute {minute}: {events.until(minute * 1m).size} events")
+  }
+
+  while events.next_before(3m + 2s) is some(event) {
+    cause = if event.parent() is some(id) { "provoked by {id}" } else { "spontaneous" }
+    Console.print("{event.time}: {event.kind} {event.id}, {cause}")
+  }
+}
+```
+
+demo/main.stet charts a day at a shop, and traces its worst retry storm back to one visit. Build it with `stet build demo/main.stet -o tmp/demo`, and run `tmp/demo`.
+
+## Describing traffic
+A time is a Duration since the start of the run, to the microsecond. A kind is a variant of your own, a Text or an Int. A call that's given something out of range fails with a `Problem`, which says why.
+
+| Write | For |
+|-|-|
+| `Rate.constant(per_second)` | A steady rate |
+| `Rate.once(pieces)`, `Rate.repeating(pieces)` | Flat and sloping pieces, which are followed by silence, or repeat forever |
+| `Rate(opening, cycle)` | Some pieces once, such as a warm-up, and then others forever |
+| `Batch.exactly(n)`, `Batch.between(low, high)`, `Batch.weighted([(1, 9.0), (20, 1.0)])` | How many events each arrival brings. Without a batch, it's one |
+| `Source { kind, rate, batch }` | Spontaneous events. Several sources may have the same kind |
+| `Delay.exactly(wait)`, `Delay.between(low, high)`, `Delay.exponential(mean)` | How long after its parent each child comes |
+| `Trigger { parent, child, strength, delay }` | Each `parent` provokes a Poisson number of `child`, which is `strength` on average |
+| `Model(sources, triggers)` | All of it. This fails with `:runaway(kinds)` if feedback would grow forever |
+
+Feedback is judged a whole loop at a time. A page may provoke 50 fetches, so long as a fetch provokes less than 1/50 of a page.
+
+## Reading it
+| Call | It returns |
+|-|-|
+| `model.events(edit rng)` | A new run. The same model and generator state give the same run |
+| `events.next()` | The next event, or none if there will be no more. A run is an Iterator, so `for event in events` works too, though it may never end |
+| `events.next_before(end)` | The next event, if it comes before `end` |
+| `events.until(end)` | A list of the unread events that come before `end` |
+| `events.next_time()` | When the next event is due, so that you can sleep until then |
+| `model.expected_spontaneous(from, to)` | The mean number of spontaneous events at or after `from` and before `to`. Add `kind: …` for one kind |
+| `rate.at(time)`, `rate.expected(from, to)` | One rate's height, and its mean number of arrivals |
+
+An event has an `id`, which counts from 0, a `time` and a `kind`. Its `cause` is `:spontaneous(source)` or `:provoked(parent, trigger)`, where `parent` is an id and the others are indexes in the model's lists. `parent()` is that id or none, `root` is the id of the spontaneous event that started its burst, and `generation` counts its ancestors.
+
+A run keeps only the next event of each source, and the next child of each parent and trigger, so its memory doesn't grow with its length. On one core it makes about 15 million events a second from a steady source, and about a million in a very large pileup. Checking a loop of n kinds takes n² memory and up to n³ time, which is 0.3 s for 1,000 kinds that all provoke each other.
+
+## What's proved
+These hold for every model and all random numbers. The proofs, in src/proved.stet, are checked with Int as the kind.
+- Events come out in time order, and their ids count up from 0.
+- A child's parent is an event that has already come out, at the same time or earlier.
+- No spontaneous event falls at a time when its source's `rate.at` is zero.
+- Reading in several windows gives exactly the same events as reading once, and leaves the run in the same state.
+
+It's only tested that:
+- `rate.at` follows the pieces that you gave, and the expected numbers are the area under it.
+- The traffic has the right amount and shape: the counts, batch sizes, broods and delays. It's also compared with a textbook simulation of a Hawkes process.
+- Each event has the right kind, root and generation.
+- Feedback is refused when it would grow forever, and accepted when it dies out. Each time that a model is accepted, the answer is also checked at run time, by finding weights under which every generation of a loop is lighter than the last.
