@@ -1,0 +1,91 @@
+// Which feedback is refused, tried on the Model that a user builds.
+import arrivals { Delay, Model, Rate, Source, Trigger }
+import random
+
+import ./helpers { Kind }
+
+fn model_of(links: [(Kind, Kind, F64)]) -> Model<Kind> {
+  triggers = links.map(((parent, child, strength)) => Trigger {
+    parent,
+    child,
+    strength,
+    delay: Delay.exactly(1s),
+  })
+
+  Model([Source { kind: Kind.visit, rate: Rate.constant(1.0) }], triggers)
+}
+
+test "a retry must provoke less than one retry" {
+  expect model_of([(:retry, :retry, each(0.0, 0.5, 0.999_999_99))]) succeeds
+  too_strong = each(0.999_999_999_1, 1.0, 1.5, F64.max_value())
+  expect model_of([(:retry, :retry, too_strong)]) fails :runaway(["retry"])
+}
+
+test "triggers between the same kinds add up" {
+  expect model_of([(:retry, :retry, 0.6), (:retry, :retry, 0.3)]) succeeds
+  expect model_of([(:retry, :retry, 0.6), (:retry, :retry, 0.6)]) fails :runaway(["retry"])
+  expect model_of([
+    (:retry, :retry, 0.7),
+    (:retry, :retry, 0.2),
+    (:retry, :retry, 0.1),
+  ]) fails :runaway(["retry"])
+  expect model_of([
+    (:visit, :click, 1.0),
+    (:click, :visit, 0.6),
+    (:visit, :click, 1.0),
+  ]) fails :runaway(["visit", "click"])
+}
+
+test "every strength counts in full, however large or small it is" {
+  there = each(1e-300, 1e-12, 0.02, 3.0, 50.0, 1e12, 1e290)
+  expect model_of([(:visit, :click, there), (:click, :visit, 0.99 / there)]) succeeds
+  expect model_of([(:visit, :click, there), (:click, :visit, 1.01 / there)]) fails :runaway([
+    "visit", "click",
+  ])
+}
+
+test "a long loop is judged by all of its triggers" {
+  weak = each(0, 150, 299)
+  strength = each(0.99, 1.0)
+  ring = List.filled_by(300, kind => Trigger {
+    parent: kind,
+    child: (kind + 1) % 300,
+    strength: if kind == weak { strength } else { 1.0 },
+    delay: Delay.exactly(0s),
+  })
+
+  if strength < 1.0 {
+    expect Model<Int>([], ring) succeeds
+  } else {
+    expect Model<Int>([], ring) fails :runaway(kinds) and kinds.size == 300
+  }
+}
+
+// An exact answer for three kinds whose strengths are in tenths, by the Hawkins-Simon condition:
+// feedback dies out just when each leading minor of the identity minus the strengths is positive.
+fn dies_out(links: [(Kind, Kind, Int)]) -> Bool {
+  var m = [[10, 0, 0], [0, 10, 0], [0, 0, 10]]
+  for (parent, child, tenths) in links { m[Int(parent)][Int(child)] -= tenths }
+  determinant = m[0][0] * (m[1][1] * m[2][2] - m[1][2] * m[2][1])
+    - m[0][1] * (m[1][0] * m[2][2] - m[1][2] * m[2][0])
+    + m[0][2] * (m[1][0] * m[2][1] - m[1][1] * m[2][0])
+  m[0][0] > 0 and m[0][0] * m[1][1] - m[0][1] * m[1][0] > 0 and determinant > 0
+}
+
+test "a model is refused just when it would grow, and the kinds that it names would" (seed: Int) {
+  var rng = random.new(seed)
+  for _ in 0..20 {
+    links = List.filled_by(rng.below(9), _ => {
+      most_tenths = if rng.chance(0.2) { 60 } else { 6 }
+      (Kind.all[rng.below(3)], Kind.all[rng.below(3)], rng.between(0, most_tenths))
+    })
+
+    strengths = links.map(((parent, child, tenths)) => (parent, child, F64(tenths) / 10.0))
+    if dies_out(links) {
+      expect model_of(strengths).triggers.map(it => (it.parent, it.child, it.strength)) == strengths
+    } else {
+      expect model_of(strengths) fails :runaway(kinds)
+        and not dies_out(links.filter(link => kinds.has(link.0.name) and kinds.has(link.1.name)))
+    }
+  }
+}
