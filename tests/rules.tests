@@ -59,6 +59,14 @@ fn expect_true_story(model: Model<Kind>, all: [Event<Kind>], event: Event<Kind>)
   }
 }
 
+// Within one microsecond, spontaneous events come first, by source, and then children, by parent.
+fn place_in_order(event: Event<Kind>) -> (Duration, Int, Int) {
+  match event.cause {
+    :spontaneous(source) => (event.time, 0, source)
+    :provoked(parent, _) => (event.time, 1, parent)
+  }
+}
+
 test "events are in order, and each has a possible cause" (seed: Int) {
   var rng = random.new(seed)
   unit = each(1us, 1s, 1_000_000h)
@@ -66,6 +74,7 @@ test "events are in order, and each has a possible cause" (seed: Int) {
   var events = run(model, seed)
   all = events.until(unit * 40)
   expect all.map(event => event.time).is_sorted()
+  expect all.map(event => place_in_order(event)).is_sorted()
   for index, event in all {
     expect event.id == index
     expect_true_story(model, all, event)

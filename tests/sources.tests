@@ -1,4 +1,4 @@
-import arrivals { Model, Rate, Source }
+import arrivals { Batch, Model, Rate, Source }
 import random
 
 import ./helpers { Kind, is_plausible, run }
@@ -57,6 +57,57 @@ test "the expected number is for one kind or for all" {
   expect model.expected_spontaneous(0s, 10s) == 250.0
   expect model.expected_spontaneous(0s, 10s, kind: :click) == 50.0
   expect model.expected_spontaneous(0s, 10s, kind: :retry) == 0.0
+}
+
+test "the expected number for a kind counts every source of that kind" {
+  model = Model([
+    Source { kind: Kind.click, rate: Rate.constant(1.0) },
+    Source { kind: Kind.visit, rate: Rate.constant(10.0) },
+    Source { kind: Kind.click, rate: Rate.constant(50.0), batch: Batch.exactly(2) },
+    Source { kind: Kind.click, rate: Rate.once([:flat(0.0, 1s), :flat(1000.0, 1s)]) },
+  ])
+
+  expect model.expected_spontaneous(1s, 3s, kind: :click) == 2.0 + 200.0 + 1000.0
+  expect model.expected_spontaneous(1s, 3s, kind: :visit) == 20.0
+  expect model.expected_spontaneous(1s, 3s) == 1222.0
+}
+
+// The difference of two independent Poisson counts of mean 2 has a square whose mean is 4 and whose
+// variance is 36. In lockstep, it would be 0.
+test "sources with the same rate are independent" {
+  source = Source { kind: Kind.visit, rate: Rate.constant(2.0) }
+  var events = run(Model(List.filled(4, source)), seed: 10)
+  windows = List.filled_by(1000, i => events.until((i + 1) * 1s))
+  for a in 0..4 {
+    for b in 0..a {
+      squares = windows.sum(window => {
+        count_a = window.count(event => event.cause == :spontaneous(a))
+        (count_a - window.count(event => event.cause == :spontaneous(b))).pow(2)
+      })
+
+      expect is_plausible(squares, 4000.0, variance: 36_000.0)
+    }
+  }
+}
+
+test "no two of many sources share their random numbers" {
+  source = Source { kind: Kind.visit, rate: Rate.once([:flat(1e-6, 1000h)]) }
+  model = Model(List.filled(300, source))
+
+  // Nor do two runs, though their seeds are close.
+  times = [0, 1, 2].flat_map(seed => run(model, seed).map(event => event.time))
+  expect is_plausible(times.size, 3240.0, variance: 3240.0)
+  expect Set.of(times).size == times.size
+}
+
+test "in one microsecond, sources come in the order of their list" {
+  source = Source { kind: Kind.visit, rate: Rate.constant(3e7), batch: Batch.between(1, 2) }
+  var events = run(Model(List.filled(3, source)), seed: 11)
+  for end in 1..=10 {
+    var causes = events.until(end * 1us).map(event => event.cause)
+    causes.dedup()
+    expect causes == [:spontaneous(0), :spontaneous(1), :spontaneous(2)]
+  }
 }
 
 test "a window leaves an event that falls on its end for the next one" {
