@@ -53,6 +53,31 @@ fn ring(kinds: Int, reach: Int) -> Model<Int> {
   Model([Source { kind: 0, rate: Rate.constant(100.0) }], triggers)
 }
 
+// Reads a pileup to its end. A cap on a burst's depth, or on the children that may wait at once,
+// would leave some generations smaller than their parents imply.
+fn read_whole_pileup(roots: F64, strength: F64, min_depth: Int) {
+  source = Source { kind: 0, rate: Rate.once([:flat(roots, 1s)]) }
+  echo = Trigger { parent: 0, child: 0, strength, delay: Delay.exponential(1m) }
+  var rng = random.new(1), sizes = List<Int>()
+  for event in Model([source], [echo]).events(edit rng) {
+    sizes.grow_to(event.generation + 2, 0)
+    sizes[event.generation] += 1
+  }
+
+  depth = sizes.size - 2
+  if depth < min_depth { panic("a pileup ended at generation {depth}") }
+  for generation in 0..=depth {
+    (mean, size) = (strength * F64(sizes[generation]), sizes[generation + 1])
+
+    // The 3 allows for the long tail of a Poisson number whose mean is small.
+    if not F64(size).is_near(mean, 5.0 * mean.sqrt() + 3.0) {
+      panic("generation {generation} had {size} children, where {mean} were expected")
+    }
+  }
+
+  Console.print("a whole pileup: {sizes.sum()} events, down to generation {depth}")
+}
+
 fn main() {
   read("steady", 100s, () => steady())
   read("86,400 pieces", 240h, () => piece_for_each_second())
@@ -60,4 +85,6 @@ fn main() {
   read("long pileups", 100s, () => long_pileups())
   read("a ring of 3,000 kinds", 100s, () => ring(3000, reach: 1))
   read("1,000 kinds that all provoke each other", 100s, () => ring(1000, reach: 1000))
+  read_whole_pileup(roots: 1_000_000.0, strength: 0.5, min_depth: 15)
+  read_whole_pileup(roots: 3000.0, strength: 0.999, min_depth: 1000)
 }

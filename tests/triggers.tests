@@ -46,6 +46,44 @@ test "children come after the delays that were asked for" {
   expect is_plausible(waits.count(wait => wait < median), half, variance: half / 2.0)
 }
 
+test "every child of a brood comes within its delay's bounds, and both ends are reached" {
+  (low, high) = each((0s, 0s), (2s, 2s), (5us, 8us), (1h, 1h + 1us))
+  delay = if low == high { Delay.exactly(low) } else { Delay.between(low, high) }
+  all = run(Model([visits()], [trigger(:visit, :click, 3.0, delay)]), seed: 8).list()
+  waits = all.filter_map(event => event.time - all[try event.parent()].time)
+  expect waits.min() == low and waits.max() == high
+
+  choices = (high - low).micros() + 1
+  mean = F64(waits.size) / F64(choices)
+  for extra in 0..choices {
+    expect is_plausible(waits.count(wait => wait == low + extra * 1us), mean, variance: mean)
+  }
+}
+
+test "an event has as many children deep in a burst as near its start" {
+  all = run(Model([visits()], [trigger(:visit, :visit, 0.99, Delay.exactly(1s))]), seed: 9).list()
+  var sizes = List.filled(all.size + 1, 0)
+  for event in all { sizes[event.generation] += 1 }
+
+  // Each generation is a Poisson number, whose mean is the strength times the one before it.
+  for from in 0..200 by 20 {
+    mean = 0.99 * F64(sizes[from..from + 20].sum())
+    expect mean > 500.0 and is_plausible(sizes[from + 1..from + 21].sum(), mean, variance: mean)
+  }
+}
+
+// If the children drew the same numbers as the source, the first visit would have a child just when
+// it came within the first second.
+test "an event's children don't depend on when it arrived" {
+  source = Source { kind: Kind.visit, rate: Rate.constant(1.0) }
+  model = Model([source], [trigger(:visit, :click, 1.0, Delay.exactly(0s))])
+  early_parents = List
+    .filled_by(1000, seed => run(model, seed))
+    .count(events => (copy events).until(1s).any(event => event.parent() == 0))
+  mean = 1000.0 * (1.0 - (-1.0).exp()).powi(2)
+  expect is_plausible(early_parents, mean, variance: mean * (1.0 - mean / 1000.0))
+}
+
 test "a burst has the size that its strength implies" {
   all = run(Model([visits()], [trigger(:visit, :visit, 0.75, Delay.exponential(1s))]), seed: 3)
     .list()
