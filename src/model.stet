@@ -18,6 +18,10 @@ pub fn Model.new<Kind: Owned + Copy + Key + Shown>(
   take sources: List<Source<Kind>>,
   take triggers: List<Trigger<Kind>> = [],
 ) -> Model<Kind> fails Problem {
+  claim if succeeds {
+    identical(result.sources, old sources) and identical(result.triggers, old triggers)
+  }
+
   var numbers = Map<Kind, Size>(), links = List<Link>()
   for trigger in triggers {
     strength = trigger.strength

@@ -4,6 +4,9 @@ import random
 import ./event { Event }
 import ./events { Events }
 import ./model { Model }
+import ./pieces { is_busy }
+import ./rate { Rate }
+import ./span { Piece }
 
 // Reads any number of events from a new run of any model.
 pub fn first_events(model: Model<Int>, edit rng: random.Rng, count: Size) -> List<Event<Int>> {
@@ -34,6 +37,29 @@ pub fn first_events(model: Model<Int>, edit rng: random.Rng, count: Size) -> Lis
   }
 
   seen
+}
+
+// No spontaneous event falls where the user's own pieces are zero. This gives any one source of any
+// model a rate made from these pieces, and reads a run of that.
+pub fn first_events_from_pieces(
+  model: Model<Int>,
+  source: Size,
+  opening: [Piece],
+  cycle: [Piece],
+  edit rng: random.Rng,
+  count: Size,
+) -> List<Event<Int>> {
+  require source < model.sources.size
+
+  claim if succeeds {
+    every event in result {
+      if event.cause == :spontaneous(source) { is_busy(opening, cycle, event.time.micros()) }
+    }
+  }
+
+  var sources = copy model.sources
+  sources[source].rate = Rate(opening, cycle)
+  first_events(Model(sources, model.triggers), edit rng, count)
 }
 
 // Reading several windows, of which none ends later than the last, gives exactly the same events as

@@ -1,27 +1,56 @@
 // A rate over all of time: an opening that's played once, and then a cycle that repeats.
 
+import ./pieces { are_valid, is_busy }
 import ./problem { Problem }
 import ./span { Piece, end_of_time }
-import ./track { Track }
+import ./track { Track, zero_where_pieces_are }
 
 pub type Rate { opening: Track, cycle: Track }
 
 // Plays the opening pieces once, and then repeats the cycle forever. Either list may be empty. With
 // no cycle, the rate is zero after the opening.
 pub fn Rate.new(opening: [Piece], cycle: [Piece]) -> Rate fails Problem {
-  Rate { opening: Track(opening), cycle: Track(cycle) }
+  claim succeeds == (are_valid(opening) and are_valid(cycle))
+  claim if succeeds { result.follows(opening, cycle) }
+
+  rate = Rate { opening: Track(opening), cycle: Track(cycle) }
+  prove every time: Duration {
+    (rate.at(time) > 0.0) == is_busy(opening, cycle, time.micros())
+  } by {
+    zero_where_pieces_are(rate.opening, opening, time)
+    if rate.cycle.length > 0s {
+      zero_where_pieces_are(rate.cycle, cycle, (time - rate.opening.length) % rate.cycle.length)
+    }
+  }
+
+  rate
 }
 
 // The same number of arrivals per second, forever.
 pub fn Rate.constant(per_second: F64) -> Rate fails Problem {
+  claim succeeds == (0.0 <= per_second <= 1e100)
+  claim if succeeds {
+    every time: Duration { (result.at(time) > 0.0) == (time >= 0s and per_second > 0.0) }
+  }
+
   Rate.repeating([:flat(per_second, 1h)])
 }
 
 // Plays the pieces once, and is zero afterward.
-pub fn Rate.once(pieces: [Piece]) -> Rate fails Problem { Rate(opening: pieces, cycle: []) }
+pub fn Rate.once(pieces: [Piece]) -> Rate fails Problem {
+  claim succeeds == are_valid(pieces)
+  claim if succeeds { result.follows(pieces, []) }
+
+  Rate(opening: pieces, cycle: [])
+}
 
 // Repeats the pieces forever.
-pub fn Rate.repeating(pieces: [Piece]) -> Rate fails Problem { Rate(opening: [], cycle: pieces) }
+pub fn Rate.repeating(pieces: [Piece]) -> Rate fails Problem {
+  claim succeeds == are_valid(pieces)
+  claim if succeeds { result.follows([], pieces) }
+
+  Rate(opening: [], cycle: pieces)
+}
 
 // The arrivals per second at this time. Where two pieces meet, the later one applies. Before the
 // start, the rate is zero.
@@ -92,4 +121,9 @@ fn split_into_laps(area: F64, area_per_lap: F64) -> (Lap, F64)? {
   rest = area.floor_mod(area_per_lap)
   laps = try ((area - rest) / area_per_lap).round().to_int()
   (try Lap.of(laps), rest)
+}
+
+// Whether this rate is above zero just where these pieces are.
+internal spec fn Rate.follows(self, opening: [Piece], cycle: [Piece]) -> Bool {
+  every time: Duration { (@at(time) > 0.0) == is_busy(opening, cycle, time.micros()) }
 }

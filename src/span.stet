@@ -1,5 +1,6 @@
 // One straight stretch of a rate.
 
+import ./pieces { is_busy_in, is_valid, length_of }
 import ./problem { Problem }
 
 // The longest Duration. Arithmetic on Durations stops here, so nothing happens at or after it.
@@ -24,6 +25,9 @@ internal type Span {
 
 internal fn Span.new(piece: Piece, start: Duration) -> Span fails Problem {
   require start >= 0s
+
+  claim succeeds == (is_valid(piece) and start.micros() + length_of(piece) < 1 << 60)
+  claim if succeeds { result.start == start and result.follows(piece) }
 
   (from, to, length) = match piece {
     :flat(rate, length) => (rate, rate, length)
@@ -99,5 +103,13 @@ fn Span.height_at(self, time: Duration) -> F64 {
     @from + (@to - @from) * (F64((time - @start).micros()) / length)
   } else {
     @to + (@from - @to) * (F64((@end - time).micros()) / length)
+  }
+}
+
+// Whether this span is as long as the piece, and has the same rates at its ends.
+internal spec fn Span.follows(self, piece: Piece) -> Bool {
+  @end.micros() - @start.micros() == length_of(piece) and match piece {
+    :flat(rate, _) => @from == rate and @to == rate
+    :slope(from, to, _) => @from == from and @to == to
   }
 }

@@ -1,7 +1,8 @@
 // Pieces laid end to end, once.
 
+import ./pieces { are_valid, is_busy_in, is_busy_once, is_valid, total_length }
 import ./problem { Problem }
-import ./span { Piece, Span }
+import ./span { Piece, Span, end_of_time }
 
 // Its times count from its own start. Its rate is zero outside its spans.
 internal type Track {
@@ -15,9 +16,17 @@ internal type Track {
   }
 
 internal fn Track.new(pieces: [Piece]) -> Track fails Problem {
+  claim succeeds == are_valid(pieces)
+  claim if succeeds { result.follows(pieces) }
+
   var spans = List<Span>(), length = 0s
   var totals: List<F64> = [0.0]
-  for piece in pieces {
+  for index, piece in pieces {
+    invariant length.micros() == total_length(pieces[..index]) and spans.size == index
+    invariant length < end_of_time
+    invariant every done in pieces[..index] { is_valid(done) }
+    invariant are_laid_out(spans, pieces)
+
     span = Span(piece, start: length)
     length = span.end
     totals.push(totals[spans.size] + span.expected(span.start, span.end))
@@ -59,4 +68,37 @@ internal fn Track.time_at(self, area: F64) -> Duration {
 
 fn Track.count_ended_by(self, time: Duration) -> Int {
   @spans.partition_point(span => span.end <= time)
+}
+
+// Whether this track is as long as the pieces, and has a span for each.
+internal spec fn Track.follows(self, pieces: [Piece]) -> Bool {
+  @length.micros() == total_length(pieces)
+    and @spans.size == pieces.size
+    and are_laid_out(@spans, pieces)
+}
+
+// Whether these are the spans of the first few pieces, each starting where the earlier pieces end.
+spec fn are_laid_out(spans: [Span], pieces: [Piece]) -> Bool {
+  spans.size <= pieces.size and every i, span in spans {
+    span.start.micros() == total_length(pieces[..i]) and span.follows(pieces[i])
+  }
+}
+
+// A track that follows its pieces is zero just where they are.
+internal proof fn zero_where_pieces_are(track: Track, pieces: [Piece], time: Duration) {
+  require track.follows(pieces)
+
+  claim (track.rate_at(time) > 0.0) == is_busy_once(pieces, time.micros())
+
+  zero_where_first_pieces_are(track, pieces, pieces.size, time)
+}
+
+// The same for the first few pieces, by induction.
+proof fn zero_where_first_pieces_are(track: Track, pieces: [Piece], count: Int, time: Duration) {
+  require track.follows(pieces), 0 <= count <= pieces.size
+
+  claim is_busy_once(pieces[..count], time.micros())
+    == (time.micros() < total_length(pieces[..count]) and track.rate_at(time) > 0.0)
+
+  if count > 0 { zero_where_first_pieces_are(track, pieces, count - 1, time) }
 }

@@ -1,0 +1,50 @@
+// What a user's own pieces mean. The claims about a Rate are written in these terms, so nothing
+// here may call the code that it judges. Times are in microseconds.
+
+import ./span { Piece }
+
+// Whether the rate is above zero at this time, if the opening is played once and the cycle then
+// repeats.
+internal spec fn is_busy(opening: [Piece], cycle: [Piece], time: Int) -> Bool {
+  since_opening = time - total_length(opening)
+  if since_opening < 0 { return is_busy_once(opening, time) }
+  total_length(cycle) > 0 and is_busy_once(cycle, since_opening % total_length(cycle))
+}
+
+// The same, for pieces that are laid end to end from time zero.
+internal spec fn is_busy_once(pieces: [Piece], time: Int) -> Bool {
+  last = pieces.last() else return false
+  earlier = pieces[..pieces.size - 1]
+  offset = time - total_length(earlier)
+  if offset < 0 { is_busy_once(earlier, time) } else { is_busy_in(last, offset) }
+}
+
+// A piece includes its start, and not its end. So a slope down to zero is above zero throughout.
+internal spec fn is_busy_in(piece: Piece, offset: Int) -> Bool {
+  0 <= offset < length_of(piece) and match piece {
+    :flat(rate, _) => rate > 0.0
+    :slope(from, to, _) => from > 0.0 or (to > 0.0 and offset > 0)
+  }
+}
+
+// Whether these pieces keep to the limits in NOTES.md.
+internal spec fn are_valid(pieces: [Piece]) -> Bool {
+  (every piece in pieces { is_valid(piece) }) and total_length(pieces) < 1 << 60
+}
+
+internal spec fn is_valid(piece: Piece) -> Bool {
+  match piece {
+    :flat(rate, length) => 0.0 <= rate <= 1e100 and length >= 1us
+    :slope(from, to, length) => 0.0 <= from <= 1e100
+      and 0.0 <= to <= 1e100
+      and length >= if from == to { 1us } else { 2us }
+  }
+}
+
+internal spec fn total_length(pieces: [Piece]) -> Int { pieces.sum(piece => length_of(piece)) }
+
+internal spec fn length_of(piece: Piece) -> Int {
+  match piece {
+    :flat(_, length) | :slope(_, _, length) => length.micros()
+  }
+}
