@@ -5,7 +5,7 @@ import random
 import ./event { Event }
 import ./source { Arrivals, Source, can_arrive }
 import ./span { end_of_time }
-import ./trigger { Children, Trigger }
+import ./trigger { Children, Trigger, is_child_of }
 
 // A copy goes on to give the same events as the original.
 pub type Events<Kind: Owned + Copy + Key> {
@@ -20,7 +20,7 @@ internal fn Events.new(
   take triggers: List<Trigger<Kind>>,
   edit rng: random.Rng,
 ) -> Events<Kind> {
-  claim result.has_read(old sources, [])
+  claim result.has_read(old sources, old triggers, [])
 
   // The children's seed is taken first, so that it doesn't depend on the number of sources.
   children = Children.new(triggers, edit rng)
@@ -38,6 +38,7 @@ pub Events<Kind: Owned + Copy + Key> is Iterator {
   fn next(edit self) -> Event<Kind>? {
     claim result?.time == (old self).next_time()
     claim identical(@arrivals.sources, old @arrivals.sources)
+    claim identical(@children.triggers, old @children.triggers)
     claim if result is some(event) {
       event.id == old @next_id
         and @next_id == event.id + 1
@@ -45,6 +46,12 @@ pub Events<Kind: Owned + Copy + Key> is Iterator {
         and has_possible_cause(@arrivals.sources, event)
     } else {
       identical(self, old self)
+    }
+
+    // Each event follows from the model and the earlier events, and then gets to provoke others.
+    claim if result is some(event) {
+      has_true_story(@arrivals.sources, @children.triggers, old @children.history, event)
+        and identical(@children.history, old @children.history + [event])
     }
 
     time = try @next_time()
@@ -87,10 +94,17 @@ pub fn Events.until(edit self, end: Duration) -> List<Event<Kind>> {
 
 // The claims are written in these terms.
 
-// Whether this is a run of these sources, that has given as many events as these, and has nothing
+// Whether this is a run of these sources and triggers, that has given these events, and has nothing
 // left that's earlier than any of them.
-internal spec fn Events.has_read(self, sources: [Source<Kind>], seen: [Event<Kind>]) -> Bool {
+internal spec fn Events.has_read(
+  self,
+  sources: [Source<Kind>],
+  triggers: [Trigger<Kind>],
+  seen: [Event<Kind>],
+) -> Bool {
   identical(@arrivals.sources, sources)
+    and identical(@children.triggers, triggers)
+    and identical(@children.history, seen)
     and @next_id == seen.size
     and every event in seen { @has_none_before(event.time) }
 }
@@ -108,6 +122,23 @@ internal spec fn has_possible_cause<Kind: Owned>(
   match event.cause {
     :spontaneous(source) => can_arrive(sources, source, event.time)
     :provoked(parent, _) => 0 <= parent < event.id
+  }
+}
+
+// A spontaneous event has its source's kind and starts a burst, and any other is the child of an
+// earlier one.
+internal spec fn has_true_story<Kind: Owned + Key>(
+  sources: [Source<Kind>],
+  triggers: [Trigger<Kind>],
+  earlier: [Event<Kind>],
+  event: Event<Kind>,
+) -> Bool {
+  match event.cause {
+    :spontaneous(source) => source < sources.size
+      and event.kind == sources[source].kind
+      and event.root == event.id
+      and event.generation == 0
+    :provoked(_, _) => any parent in earlier { is_child_of(event, parent, triggers) }
   }
 }
 

@@ -7,6 +7,7 @@ import ./model { Model }
 import ./pieces { is_busy }
 import ./rate { Rate }
 import ./span { Piece }
+import ./trigger { is_child_of }
 
 // Reads any number of events from a new run of any model.
 pub fn first_events(model: Model<Int>, edit rng: random.Rng, count: Size) -> List<Event<Int>> {
@@ -22,6 +23,23 @@ pub fn first_events(model: Model<Int>, edit rng: random.Rng, count: Size) -> Lis
     if event.parent() is some(parent) { 0 <= parent < i and result[parent].time <= event.time }
   }
 
+  // Each child comes within its delay's bounds, and has the right kind, root and generation.
+  claim every event in result {
+    if event.parent() is some(parent) {
+      0 <= parent < result.size and is_child_of(event, result[parent], model.triggers)
+    }
+  }
+
+  // A spontaneous event has its source's kind, and starts its own burst.
+  claim every event in result {
+    if event.cause is :spontaneous(source) {
+      source < model.sources.size
+        and event.kind == model.sources[source].kind
+        and event.root == event.id
+        and event.generation == 0
+    }
+  }
+
   // No spontaneous event falls where its source's rate is zero.
   claim every event in result {
     if event.cause is :spontaneous(source) {
@@ -31,7 +49,7 @@ pub fn first_events(model: Model<Int>, edit rng: random.Rng, count: Size) -> Lis
 
   var events = model.events(edit rng), seen = List<Event<Int>>()
   for _ in 0..count {
-    invariant events.has_read(model.sources, seen)
+    invariant events.has_read(model.sources, model.triggers, seen)
 
     seen.push(events.next() else break)
   }

@@ -56,7 +56,8 @@ internal fn Arrivals.pop(edit self, id: Int) -> Event<Kind> {
 
   claim result.id == id and result.time == (old self).next_time()
   claim result.cause is :spontaneous(source) and can_arrive(@sources, source, result.time)
-  claim result.generation == 0
+  claim result.cause is :spontaneous(source) and identical(result.kind, @sources[source].kind)
+  claim result.generation == 0 and result.root == id
   claim @next_time() >= result.time
   claim identical(@sources, old @sources)
 

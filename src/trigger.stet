@@ -22,17 +22,23 @@ type Parent { id: Int, time: Duration, root: Int, generation: Int } where 0 <= g
 type Brood { time: Duration, parent: Parent, trigger: Size, point: F64 }
 
 internal type Children<Kind: Owned + Copy + Key> {
-  triggers: List<Trigger<Kind>>,
+  internal readonly triggers: List<Trigger<Kind>>,
   triggers_by_parent: Map<Kind, List<Size>>,
   rng: random.Rng,
   queue: Heap<Brood>,
+
+  // Every event that has had its chance to provoke. Only the proofs keep this.
+  internal readonly history: ProofOnly<List<Event<Kind>>> = proof_only([]),
 }
-  claim every _, indexes in @triggers_by_parent {
-    every index in indexes { index < @triggers.size }
+  claim every kind, indexes in @triggers_by_parent {
+    every index in indexes { index < @triggers.size and @triggers[index].parent == kind }
   }
   claim is_heap(@queue.items(), is_earlier)
   claim every brood in @queue.items() {
     brood.trigger < @triggers.size and brood.time < end_of_time
+  }
+  claim every brood in @queue.items() {
+    any parent in @history { brood.belongs_to(parent, @triggers) }
   }
 
 internal fn Children.new(
@@ -40,6 +46,7 @@ internal fn Children.new(
   edit rng: random.Rng,
 ) -> Children<Kind> {
   claim result.parents_precede(0)
+  claim identical(result.triggers, old triggers) and result.history.size == 0
 
   var triggers_by_parent = Map<Kind, List<Size>>()
   for index, trigger in triggers {
@@ -58,7 +65,9 @@ internal fn Children.provoke(edit self, event: Event<Kind>) {
 
   claim @next_time() >= min((old self).next_time(), event.time)
   claim if (old self).parents_precede(event.id) { @parents_precede(event.id + 1) }
+  claim identical(@triggers, old @triggers) and identical(@history, old @history + [event])
 
+  @history = proof_only(@history + [event])
   indexes = @triggers_by_parent.get(event.kind) else return
   parent = Parent { id: event.id, time: event.time, root: event.root, generation: event.generation }
 
@@ -88,6 +97,8 @@ internal fn Children.pop(edit self, id: Int) -> Event<Kind> {
   claim result.cause is :provoked(parent, _) and 0 <= parent < id
   claim 0 <= result.generation <= id
   claim @next_time() >= result.time and @parents_precede(id)
+  claim any parent in @history { is_child_of(result, parent, @triggers) }
+  claim identical(@triggers, old @triggers) and identical(@history, old @history)
 
   brood = copy (@queue.peek() else never)
   parent = brood.parent
@@ -123,4 +134,34 @@ fn is_earlier(a: Brood, b: Brood) -> Bool {
 // Whether every child that's to come has a parent whose id is below this one.
 internal spec fn Children.parents_precede(self, id: Int) -> Bool {
   every brood in @queue.items() { brood.parent.id < id }
+}
+
+// Whether this event could have this brood.
+spec fn Brood.belongs_to<Kind: Owned + Key>(
+  self,
+  event: Event<Kind>,
+  triggers: [Trigger<Kind>],
+) -> Bool {
+  (@parent.id, @parent.time, @parent.root, @parent.generation)
+      == (event.id, event.time, event.root, event.generation)
+    and @trigger < triggers.size
+    and triggers[@trigger].parent == event.kind
+    and triggers[@trigger].delay.allows(@time - event.time)
+}
+
+// Whether a child names this parent and continues its burst, and its trigger joins their kinds and
+// allows the time between them.
+internal spec fn is_child_of<Kind: Owned + Key>(
+  child: Event<Kind>,
+  parent: Event<Kind>,
+  triggers: [Trigger<Kind>],
+) -> Bool {
+  child.cause is :provoked(id, index)
+    and id == parent.id
+    and child.root == parent.root
+    and child.generation == parent.generation + 1
+    and index < triggers.size
+    and triggers[index].parent == parent.kind
+    and triggers[index].child == child.kind
+    and triggers[index].delay.allows(child.time - parent.time)
 }
