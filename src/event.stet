@@ -19,3 +19,12 @@ pub fn Event.parent(self) -> Int? {
     :provoked(parent, _) => parent
   }
 }
+
+// An event's place in a run's order. Within one microsecond, spontaneous events come first, in the
+// order of their sources, and then children, in the order of their parents.
+internal spec fn Event.place(self) -> (Duration, Int, Int) {
+  match @cause {
+    :spontaneous(source) => (@time, 0, source)
+    :provoked(parent, _) => (@time, 1, parent)
+  }
+}

@@ -54,6 +54,13 @@ pub Events<Kind: Owned + Copy + Key> is Iterator {
         and identical(@children.history, old @children.history + [event])
     }
 
+    // Each event is the first in order of all that were waiting, and puts nothing ahead of itself.
+    claim if result is some(event) {
+      (event.place() == (old @arrivals).next_place()
+          or event.place() == (old @children).next_place())
+        and @has_none_ahead_of(event)
+    }
+
     time = try @next_time()
     event = if @arrivals.next_time() == time {
       @arrivals.pop(@next_id)
@@ -106,11 +113,15 @@ internal spec fn Events.has_read(
     and identical(@children.triggers, triggers)
     and identical(@children.history, seen)
     and @next_id == seen.size
-    and every event in seen { @has_none_before(event.time) }
+    and every event in seen { @has_none_before(event.time) and @has_none_ahead_of(event) }
 }
 
 internal spec fn Events.has_none_before(self, end: Duration) -> Bool {
   if @next_time() is some(time) { time >= end } else { true }
+}
+
+internal spec fn Events.has_none_ahead_of(self, event: Event<Kind>) -> Bool {
+  event.place() <= @arrivals.next_place() and event.place() <= @children.next_place()
 }
 
 // A spontaneous event's source has a rate above zero at its time, and a child's parent has a lower

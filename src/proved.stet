@@ -18,6 +18,12 @@ pub fn first_events(model: Model<Int>, edit rng: random.Rng, count: Size) -> Lis
 
   claim every i, event in result { event.id == i }
 
+  // Those that tie are in order too: spontaneous ones by their sources, and then children by their
+  // parents.
+  claim every i in 0..result.size {
+    every j in 0..i { result[j].place() <= result[i].place() }
+  }
+
   // A child never comes before its parent.
   claim every i, event in result {
     if event.parent() is some(parent) { 0 <= parent < i and result[parent].time <= event.time }

@@ -59,6 +59,7 @@ internal fn Arrivals.pop(edit self, id: Int) -> Event<Kind> {
   claim result.cause is :spontaneous(source) and identical(result.kind, @sources[source].kind)
   claim result.generation == 0 and result.root == id
   claim @next_time() >= result.time
+  claim result.place() == (old self).next_place() and @next_place() >= result.place()
   claim identical(@sources, old @sources)
 
   Due { time, source } = copy (@queue.peek() else never)
@@ -86,6 +87,11 @@ fn Cursor.draw_time(edit self, rate: Rate) -> Duration? {
 }
 
 fn is_earlier(a: Due, b: Due) -> Bool { (a.time, a.source) < (b.time, b.source) }
+
+// The next event's place in the run's order.
+internal spec fn Arrivals.next_place(self) -> (Duration, Int, Int) {
+  (@next_time(), 0, @queue.peek()?.source else 0)
+}
 
 // Whether there's such a source, and its rate is above zero at this time.
 internal spec fn can_arrive<Kind: Owned>(

@@ -64,6 +64,7 @@ internal fn Children.provoke(edit self, event: Event<Kind>) {
   proved require 0 <= event.generation <= event.id
 
   claim @next_time() >= min((old self).next_time(), event.time)
+  claim @next_place() >= (old self).next_place() or @next_place() >= (event.time, 1, event.id)
   claim if (old self).parents_precede(event.id) { @parents_precede(event.id + 1) }
   claim identical(@triggers, old @triggers) and identical(@history, old @history + [event])
 
@@ -97,6 +98,7 @@ internal fn Children.pop(edit self, id: Int) -> Event<Kind> {
   claim result.cause is :provoked(parent, _) and 0 <= parent < id
   claim 0 <= result.generation <= id
   claim @next_time() >= result.time and @parents_precede(id)
+  claim result.place() == (old self).next_place() and @next_place() >= result.place()
   claim any parent in @history { is_child_of(result, parent, @triggers) }
   claim identical(@triggers, old @triggers) and identical(@history, old @history)
 
@@ -129,6 +131,11 @@ fn Trigger.child_time(self, parent_time: Duration, point: F64) -> Duration? {
 
 fn is_earlier(a: Brood, b: Brood) -> Bool {
   (a.time, a.parent.id, a.trigger) < (b.time, b.parent.id, b.trigger)
+}
+
+// The next child's place in the run's order.
+internal spec fn Children.next_place(self) -> (Duration, Int, Int) {
+  (@next_time(), 1, @queue.peek()?.parent.id else 0)
 }
 
 // Whether every child that's to come has a parent whose id is below this one.
