@@ -3,30 +3,69 @@
 // Take the matrix whose entry (a, b) is how many events of kind b one of kind a provokes on
 // average. Traffic stays bounded exactly when its spectral radius is below 1. That's so exactly
 // when each kind can be given a positive weight such that any event outweighs its expected
-// children, since each generation then weighs less than the last.
+// children, since each generation then weighs less than the last. This module looks for such
+// weights, and weights.stet checks them.
 
 import graph
+
+import ./trigger { Trigger }
+import ./weights { Rating, Weight, dies_out, find_overloaded }
 
 // Feedback this close to breaking even counts as breaking even. Strengths such as 0.1, 0.2 and 0.7
 // are meant to add up to 1, but as floats they fall just short.
 const margin = 1e-9
 
 // Kinds are numbered from 0, and a strength is finite and not negative.
-internal data Link { parent: Size, child: Size, strength: F64 }
+type Link { parent: Size, child: Size, strength: F64 }
 
 type Matrix { size: Size, rows: List<List<F64>> }
   where rows.size == size and every row in rows { row.size == size }
 
-// Returns a group of kinds whose feedback would grow forever, if there is one. Only a loop can
-// grow, so each group of kinds that all lead to each other is judged by itself.
-internal fn find_runaway(links: [Link]) -> List<Size>? {
+// Returns a group of kinds whose feedback would grow forever, if there is one, in the order that
+// the triggers first name them. Only a loop can grow, so each group of kinds that all lead to each
+// other is judged by itself.
+internal fn find_runaway<Kind: Owned + Copy + Key>(triggers: [Trigger<Kind>]) -> List<Kind>? {
+  claim if result is none { dies_out(triggers) }
+
+  (kinds, links) = number_kinds(triggers)
   edges = links.filter(link => link.strength > 0.0).map(link => (link.parent, link.child))
   links_by_parent = links.group_by(link => link.parent)
-  for group in graph.strongly_connected_components(links_by_parent.keys(), edges) {
-    if not dies_out(Matrix.within(group, links_by_parent)) { return group.sorted() }
+
+  // Each group comes after those that it leads to, so its position is its level.
+  groups = graph.strongly_connected_components(links_by_parent.keys(), edges)
+  var ratings = Map<Kind, Rating>()
+  for level, group in groups {
+    sizes = burst_sizes(Matrix.within(group, links_by_parent)) else return kinds_in(group, kinds)
+    for index, number in group {
+      weight = Weight.of(sizes[index]) else return kinds_in(group, kinds)
+      ratings[kind_at(number, kinds)] = Rating { level, weight }
+    }
   }
 
-  none
+  // Solving can go wrong by underflow, so its answer is only trusted once it has been checked.
+  overloaded = try find_overloaded(triggers, ratings)
+  group = groups.first_where(group => kinds_in(group, kinds).has(overloaded))
+  kinds_in(group else panic("a kind is in no group"), kinds)
+}
+
+// Lists the kinds in the order that they're first named, and links them by their positions.
+fn number_kinds<Kind: Owned + Copy + Key>(triggers: [Trigger<Kind>]) -> (List<Kind>, List<Link>) {
+  var numbers = Map<Kind, Size>(), links = List<Link>()
+  for trigger in triggers {
+    parent = copy numbers.get_or_insert(trigger.parent, numbers.size)
+    child = copy numbers.get_or_insert(trigger.child, numbers.size)
+    links.push(Link { parent, child, strength: trigger.strength })
+  }
+
+  (numbers.keys(), links)
+}
+
+fn kind_at<Kind: Owned + Copy>(number: Size, kinds: [Kind]) -> Kind {
+  kinds.get(number) else panic("a loop has an unknown kind")
+}
+
+fn kinds_in<Kind: Owned + Copy>(group: [Size], kinds: [Kind]) -> List<Kind> {
+  group.sorted().map(number => kind_at(number, kinds))
 }
 
 // The strengths between the kinds of one group.
@@ -51,11 +90,6 @@ fn Matrix.within(group: [Size], links_by_parent: Map<Size, List<Link>>) -> Matri
   }
 
   Matrix { size: group.size, rows }
-}
-
-// Solving can go wrong by underflow, so its answer is only trusted once it has been checked.
-fn dies_out(strengths: Matrix) -> Bool {
-  burst_sizes(strengths) is some(weights) and each_outweighs_its_children(strengths, weights)
 }
 
 // The expected size of the burst that one event of each kind starts, counting itself, if every
@@ -88,20 +122,4 @@ fn burst_sizes(strengths: Matrix) -> List<F64>? {
   }
 
   sizes
-}
-
-// No term is negative, so the sum's rounding is far less than the half margin that's asked for.
-fn each_outweighs_its_children(strengths: Matrix, weights: [F64]) -> Bool {
-  require weights.size == strengths.size
-
-  for kind, row in strengths.rows {
-    var children = 0.0
-    for child, strength in row { children += strength * weights[child] }
-    weight = weights[kind]
-    if not (weight.is_finite() and children * (1.0 + margin / 2.0) < weight and weight >= 1.0) {
-      return false
-    }
-  }
-
-  true
 }

@@ -1,10 +1,24 @@
 import random
 
+import ./delay { Delay }
+
 fn links_of(triples: [(Size, Size, F64)]) -> List<Link> {
   triples.map(((parent, child, strength)) => Link { parent, child, strength })
 }
 
-fn runaway(triples: [(Size, Size, F64)]) -> List<Size>? { find_runaway(links_of(triples)) }
+fn runaway_among(links: [Link]) -> List<Size>? {
+  delay = Delay.exactly(1s)
+  triggers = links.map(link => Trigger {
+    parent: link.parent,
+    child: link.child,
+    strength: link.strength,
+    delay,
+  })
+
+  find_runaway(triggers).map(kinds => kinds.sorted())
+}
+
+fn runaway(triples: [(Size, Size, F64)]) -> List<Size>? { runaway_among(links_of(triples)) }
 
 test "a kind that provokes itself must provoke less than one" {
   expect runaway([(0, 0, each(0.0, 0.5, 0.999_999_99))]) is none
@@ -66,7 +80,7 @@ test "it refuses just the feedback that never fades away" (seed: Int) {
       strength: F64(rng.between(0, most_tenths)) / 10.0,
     })
 
-    expect (find_runaway(links) is none) == fades_away(links)
+    expect (runaway_among(links) is none) == fades_away(links)
   }
 }
 
@@ -85,5 +99,5 @@ test "it finds the tipping point among many kinds" (seed: Int) {
     }
   }
 
-  expect (find_runaway(links) is none) == (gain < 1.0)
+  expect (runaway_among(links) is none) == (gain < 1.0)
 }

@@ -3,15 +3,18 @@
 import random
 
 import ./events { Events }
-import ./feedback { Link, find_runaway }
+import ./feedback { find_runaway }
 import ./problem { Problem }
 import ./source { Source }
 import ./trigger { Trigger }
+import ./weights { dies_out }
 
 pub type Model<Kind: Owned + Copy + Key> {
   pub readonly sources: List<Source<Kind>>,
   pub readonly triggers: List<Trigger<Kind>>,
 }
+  claim every trigger in @triggers { trigger.strength.is_finite() and trigger.strength >= 0.0 }
+  claim dies_out(@triggers)
 
 // Refuses feedback that would grow forever, which includes feedback that just breaks even.
 pub fn Model.new<Kind: Owned + Copy + Key + Shown>(
@@ -22,22 +25,12 @@ pub fn Model.new<Kind: Owned + Copy + Key + Shown>(
     identical(result.sources, old sources) and identical(result.triggers, old triggers)
   }
 
-  var numbers = Map<Kind, Size>(), links = List<Link>()
   for trigger in triggers {
     strength = trigger.strength
     if not (strength.is_finite() and strength >= 0.0) { fail :bad_strength(strength) }
-    parent = copy numbers.get_or_insert(trigger.parent, numbers.size)
-    child = copy numbers.get_or_insert(trigger.child, numbers.size)
-    links.push(Link { parent, child, strength })
   }
 
-  if find_runaway(links) is some(group) {
-    kinds = numbers.keys()
-    fail :runaway(
-      group.map(number => "{kinds.get(number) else panic("a loop has an unknown kind")}")
-    )
-  }
-
+  if find_runaway(triggers) is some(kinds) { fail :runaway(kinds.map(kind => "{kind}")) }
   Model { sources, triggers }
 }
 
