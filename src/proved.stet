@@ -7,6 +7,7 @@ import ./model { Model }
 import ./pieces { is_busy }
 import ./rate { Rate }
 import ./span { Piece }
+import ./sustaining { no_group_survives, sustains_itself }
 import ./trigger { is_child_of }
 
 // Reads any number of events from a new run of any model.
@@ -84,6 +85,13 @@ pub fn first_events_from_pieces(
   var sources = copy model.sources
   sources[source].rate = Rate(opening, cycle)
   first_events(Model(sources, model.triggers), edit rng, count)
+}
+
+// No model has a group of kinds that keeps itself going, such as retries that each provoke a retry.
+pub proof fn no_model_sustains_itself(model: Model<Int>, group: [Int]) {
+  claim not sustains_itself(group, model.triggers)
+
+  no_group_survives(group, model.triggers)
 }
 
 // Reading several windows, of which none ends later than the last, gives exactly the same events as

@@ -56,7 +56,7 @@ internal spec fn shrinks_under<Kind: Owned + Copy + Key>(
     and every kind: Kind { load_on(kind, triggers, ratings) < 0.999_999_999_5 }
 }
 
-spec fn never_climbs<Kind: Owned + Copy + Key>(
+internal spec fn never_climbs<Kind: Owned + Copy + Key>(
   trigger: Trigger<Kind>,
   ratings: Map<Kind, Rating>,
 ) -> Bool {
@@ -68,7 +68,7 @@ spec fn never_climbs<Kind: Owned + Copy + Key>(
 
 // The weight of the children that an event of this kind expects on its own level, as a share of its
 // own weight.
-spec fn load_on<Kind: Owned + Copy + Key>(
+internal spec fn load_on<Kind: Owned + Copy + Key>(
   kind: Kind,
   triggers: [Trigger<Kind>],
   ratings: Map<Kind, Rating>,
