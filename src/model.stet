@@ -43,6 +43,12 @@ pub fn Model.events(self, edit rng: random.Rng) -> Events<Kind> {
 // The expected number of spontaneous events at or after `from` and before `to`, either of one kind
 // or of all.
 pub fn Model.expected_spontaneous(self, from: Duration, to: Duration, kind: Kind? = none) -> F64 {
+  // Every source of the kind counts, and so does every member of its batches.
+  spec counted =
+    @sources.filter(source => if kind is some(wanted) { source.kind == wanted } else { true })
+
+  claim identical(result, counted.sum(source => source.rate.expected(from, to) * source.batch.mean))
+
   var sum = 0.0
   for source in @sources {
     if kind is none or kind == source.kind {

@@ -33,6 +33,7 @@ internal type Children<Kind: Owned + Copy + Key> {
   claim every kind, indexes in @triggers_by_parent {
     every index in indexes { index < @triggers.size and @triggers[index].parent == kind }
   }
+  claim lists_every_trigger(@triggers_by_parent, @triggers)
   claim is_heap(@queue.items(), is_earlier)
   claim every brood in @queue.items() {
     brood.trigger < @triggers.size and brood.time < end_of_time
@@ -141,6 +142,16 @@ internal spec fn Children.next_place(self) -> (Duration, Int, Int) {
 // Whether every child that's to come has a parent whose id is below this one.
 internal spec fn Children.parents_precede(self, id: Int) -> Bool {
   every brood in @queue.items() { brood.parent.id < id }
+}
+
+// Whether each trigger can be found by its parent's kind, so that `provoke` misses none.
+spec fn lists_every_trigger<Kind: Owned + Key>(
+  triggers_by_parent: Map<Kind, List<Size>>,
+  triggers: [Trigger<Kind>],
+) -> Bool {
+  every index, trigger in triggers {
+    triggers_by_parent.get(trigger.parent) is some(indexes) and indexes.has(index)
+  }
 }
 
 // Whether this event could have this brood.
