@@ -1,4 +1,4 @@
-import arrivals { Batch, Model, Rate, Source }
+import arrivals { Batch, Cause, Model, Rate, Source }
 
 import ./helpers { Kind, is_plausible, run }
 
@@ -44,6 +44,18 @@ test "the expected number counts every member of a batch" {
   expect batches_of(Batch.between(2, 5)).expected_spontaneous(0s, 1000s).is_near(35.0, 1e-9)
   weighted = Batch.weighted([(1, 9.0), (11, 1.0)])
   expect batches_of(weighted).expected_spontaneous(0s, 1000s).is_near(20.0, 1e-9)
+}
+
+test "each source has its own batch size, however large" {
+  sizes = [2, 100_000, 1]
+  rate = Rate.constant(1e-6)
+  sources = sizes.map(size => Source { kind: Kind.visit, rate, batch: Batch.exactly(size) })
+  var events = run(Model(sources), seed: 3), batches = Map<(Cause, Duration), Int>()
+  for event in events.until(1000h) { batches.increment((event.cause, event.time)) }
+  for source, size in sizes {
+    found = batches.filter((key, _) => key.0 == :spontaneous(source)).values()
+    expect not found.is_empty() and found.all(other => other == size)
+  }
 }
 
 test "a huge batch is made an event at a time" {

@@ -15,3 +15,14 @@ pub fn run(model: Model<Kind>, seed: Int) -> Events<Kind> {
 pub fn is_plausible(count: Int, mean: F64, variance: F64) -> Bool {
   (F64(count) - mean).abs() <= 5.0 * variance.sqrt()
 }
+
+// Whether these waits thin out as exponential ones do, as far as eight times their mean.
+pub fn has_exponential_tail(waits: [Duration], mean: Duration) -> Bool {
+  for times in 1..=8 {
+    expected = F64(waits.size) * F64(-times).exp()
+    count = waits.count(wait => wait >= mean * times)
+    if not is_plausible(count, expected, variance: expected) { return false }
+  }
+
+  true
+}

@@ -1,7 +1,7 @@
 import arrivals { Batch, Model, Rate, Source }
 import random
 
-import ./helpers { Kind, is_plausible, run }
+import ./helpers { Kind, has_exponential_tail, is_plausible, run }
 
 fn visits(rate: Rate) -> Model<Kind> { Model([Source { kind: Kind.visit, rate }]) }
 
@@ -35,6 +35,12 @@ test "the counts in separate windows have a Poisson distribution" {
     expect is_plausible(counts.count(other => other == count), mean, variance: mean)
     mean *= 2.0 / F64(count + 1)
   }
+}
+
+test "long quiet gaps are as common as they should be" {
+  times = run(visits(Rate.once([:flat(1.0, 30h)])), seed: 12).map(event => event.time)
+  expect is_plausible(times.size, 108_000.0, variance: 108_000.0)
+  expect has_exponential_tail(List.filled_by(times.size - 1, i => times[i + 1] - times[i]), 1s)
 }
 
 test "a rate of many events in each microsecond loses none" {

@@ -1,6 +1,6 @@
 import arrivals { Batch, Delay, Model, Problem, Rate, Source, Trigger }
 
-import ./helpers { Kind, is_plausible, run }
+import ./helpers { Kind, has_exponential_tail, is_plausible, run }
 
 fn trigger(parent: Kind, child: Kind, strength: F64, delay: Delay) -> Trigger<Kind> {
   Trigger { parent, child, strength, delay }
@@ -36,6 +36,35 @@ test "each trigger gives each parent a Poisson number of children" {
     expect is_plausible(brood_sizes.count((_, other) => other == size), mean, variance: mean)
     mean *= strength / F64(size + 1)
   }
+}
+
+test "each of a kind's many triggers has its own strength and delay" {
+  triggers =
+    List.filled_by(50, i => trigger(:visit, :click, F64(1 + i % 4) / 10.0, Delay.exactly(i * 1s)))
+  all = run(Model([visits()], triggers), seed: 10).list()
+  var counts = List.filled(triggers.size, 0)
+  for event in all {
+    :provoked(parent, index) = event.cause else continue
+    expect event.time - all[parent].time == index * 1s
+    counts[index] += 1
+  }
+
+  for index, count in counts {
+    mean = F64(all.size - counts.sum()) * triggers[index].strength
+    expect is_plausible(count, mean, variance: mean)
+  }
+}
+
+test "a large brood has its full size, and its latest children" {
+  fan_out = trigger(:visit, :click, 100_000.0, Delay.exponential(1ms))
+
+  // The next visit is due years later.
+  var events =
+    run(Model([Source { kind: Kind.visit, rate: Rate.constant(1e-8) }], [fan_out]), seed: 11)
+  start = events.next()?.time else panic("no events")
+  waits = events.until(start + 1s).map(event => event.time - start)
+  expect is_plausible(waits.size, 100_000.0, variance: 100_000.0)
+  expect has_exponential_tail(waits, 1ms)
 }
 
 test "children come after the delays that were asked for" {
