@@ -17,7 +17,10 @@ pub fn Rate.new(opening: [Piece], cycle: [Piece]) -> Rate fails Problem {
   prove every time: Duration {
     (rate.at(time) > 0.0) == is_busy(opening, cycle, time.micros())
   } by {
+    // A time is either in the opening, or some way into a lap of the cycle.
     zero_where_pieces_are(rate.opening, opening, time)
+
+    // A cycle that has no length has no laps.
     if rate.cycle.length > 0s {
       zero_where_pieces_are(rate.cycle, cycle, (time - rate.opening.length) % rate.cycle.length)
     }

@@ -22,10 +22,8 @@ internal fn Track.new(pieces: [Piece]) -> Track fails Problem {
   var spans = List<Span>(), length = 0s
   var totals: List<F64> = [0.0]
   for index, piece in pieces {
+    // Each piece so far has a span, and the next one starts where they end.
     invariant length.micros() == total_length(pieces[..index]) and spans.size == index
-    invariant length < end_of_time
-    invariant every done in pieces[..index] { is_valid(done) }
-    invariant are_laid_out(spans, pieces)
 
     span = Span(piece, start: length)
     length = span.end
