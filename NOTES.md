@@ -6,15 +6,15 @@
 
 ## Rules that always hold
 1. Events come out in time order.
-2. A child never comes before its parent.
+2. A child never comes before its parent, and its wait is within its delay's bounds.
 3. No spontaneous event falls where its rate is zero.
 4. Reading in several windows gives exactly the same events as reading once.
 5. Feedback that would grow forever is refused.
-6. The traffic is what I described: on average, a window has as many spontaneous events as the package said to expect, and each event has as many children as I asked for.
+6. The traffic is what I described: on average, a window has as many spontaneous events as the package said to expect, and each event has as many children as I asked for, however deep in a burst it is. Sources are independent of each other.
 
 ## Other rules
 - Where two pieces meet, the later one gives the rate. Before time zero, every rate is zero.
-- An event's time is rounded down to the microsecond. An arrival in the first microsecond of a slope up from zero is moved to the second, since the rate is zero at that instant, and the expected numbers allow for that.
+- An arrival's time is rounded down to the microsecond, and an exponential delay to the nearest one. An arrival in the first microsecond of a slope up from zero is moved to the second, since the rate is zero at that instant, and the expected numbers allow for that.
 - A piece lasts at least 1us, or 2us if it slopes. A rate is from 0 to 1e100 per second, so that its sums can't overflow.
 - Time ends at the longest Duration, about 36,000 years. An event that's due then or later never comes, and a list of pieces that reaches it is refused.
 - A window that's empty or reversed expects no events. Reading up to a time that has already been passed gives none.
@@ -24,4 +24,4 @@
 - Adding triggers, or sources at the end of the list, leaves the times of the other sources' events as they were for a given seed.
 - Two triggers between the same kinds add up.
 - Feedback within one part in a billion of breaking even is refused, so that strengths such as 0.7, 0.2 and 0.1 count as 1. So is a loop whose mean burst is too large for a float.
-- A runaway loop is refused even if no source feeds it.
+- A runaway loop is refused even if no source feeds it. The refusal names one group of kinds that all lead to each other, in the order that the triggers first name them.

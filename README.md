@@ -72,14 +72,31 @@ An event has an `id`, which counts from 0, a `time` and a `kind`. Its `cause` is
 A run keeps only the next event of each source, and the next child of each parent and trigger, so its memory doesn't grow with its length. On one core it makes about 15 million events a second from a steady source, and about a million in a very large pileup. Checking a loop of n kinds takes n² memory and up to n³ time, which is 0.3 s for 1,000 kinds that all provoke each other.
 
 ## What's proved
-These hold for every model and all random numbers. The proofs, in src/proved.stet, are checked with Int as the kind.
-- Events come out in time order, and their ids count up from 0.
+The proofs are checked with Int as the kind. The laws about whole runs are in src/proved.stet, and hold for every model and all random numbers.
+
+**Runs**
+- Events come out in time order, and their ids count up from 0. Within one microsecond, spontaneous events come first, by source, and then children, by parent.
 - A child's parent is an event that has already come out, at the same time or earlier.
-- No spontaneous event falls at a time when its source's `rate.at` is zero.
+- A child's wait is within the bounds that its trigger's delay was given, so `Delay.exactly(2s)` is exact for every child. That trigger joins the parent's kind to the child's, and the child has its parent's root and the next generation.
+- A spontaneous event has its source's kind, and starts its own burst.
+- No spontaneous event falls where the pieces that you gave its source are zero, nor before the start, nor after pieces that don't repeat. `rate.at` is zero at just those times, and a list of pieces is refused just when it breaks the limits in NOTES.md.
 - Reading in several windows gives exactly the same events as reading once, and leaves the run in the same state.
 
-It's only tested that:
-- `rate.at` follows the pieces that you gave, and the expected numbers are the area under it.
-- The traffic has the right amount and shape: the counts, batch sizes, broods and delays. It's also compared with a textbook simulation of a Hawkes process.
-- Each event has the right kind, root and generation.
-- Feedback is refused when it would grow forever, and accepted when it dies out. Each time that a model is accepted, the answer is also checked at run time, by finding weights under which every generation of a loop is lighter than the last.
+These say that every event that comes is right, and not that every event that should come does. That's only tested.
+
+**Feedback**
+- No Model has a group of kinds in which each provokes, on average, one or more events of the group. That covers a retry that provokes 1.5 retries, two triggers of 0.6 that add up, and a ring of strengths of 1.
+- More generally, every Model's kinds can be given levels and weights, such that no trigger with any strength leads up a level, and each event outweighs the children that it expects on its own level. That also covers a loop of unequal strengths, such as 50 and 1/40.
+
+Both hold because `Model(…)` checks the weights against your own triggers, on every call, and accepts nothing that fails. The proof is that the check is right and can't be skipped. Its sums are in floats, with 5 parts in ten billion to spare for rounding. That such weights make every burst die out is a standard theorem, which src/weights.stet explains but doesn't prove.
+
+**Expected numbers**
+- `expected_spontaneous` adds up `rate.expected` times the mean batch size, for every source of the kind. Those two numbers are only tested.
+
+## What's only tested
+- The height of `rate.at` where it isn't zero, and that the expected numbers are the area under it.
+- The traffic has the right amount and shape: the counts, gaps, batch sizes, broods and delays, including their tails. It's also compared with a textbook simulation of a Hawkes process.
+- Sources are independent of each other and of the children, and adding to a model leaves its earlier sources' events as they were.
+- No pileup is cut short. Whole runs are counted to beyond generation 1,000, and with hundreds of thousands of children waiting.
+- Feedback that dies out is accepted, and a refusal names kinds that really do run away. Both are compared with an exact answer on random models of three kinds.
+- The package's own checks never panic. For example, a run would panic sooner than place an arrival in a piece that's silent, and `Model(…)` would if it had grouped the loops wrongly.
