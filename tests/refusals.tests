@@ -89,3 +89,13 @@ test "a model is refused just when it would grow, and the kinds that it names wo
     }
   }
 }
+
+test "a home page that leads to 10,000 items, which each lead back to it, is judged in good time" {
+  var triggers = List<Trigger<Int>>()
+  for item in 1..=10_000 {
+    triggers.push(Trigger { parent: 0, child: item, strength: 0.000_3, delay: Delay.exactly(1s) })
+    triggers.push(Trigger { parent: item, child: 0, strength: 0.2, delay: Delay.exactly(1s) })
+  }
+
+  expect Model<Int>([], triggers) succeeds
+}
