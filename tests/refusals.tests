@@ -99,3 +99,39 @@ test "a home page that leads to 10,000 items, which each lead back to it, is jud
 
   expect Model<Int>([], triggers) succeeds
 }
+
+type Layout = ring | hub | tree | grid | web
+
+// The kinds that this one provokes. In each layout, all the kinds lead to each other.
+fn neighbors(layout: Layout, kind: Int, count: Int, edit rng: random.Rng) -> List<Int> {
+  match layout {
+    :ring => [(kind + 1) % count]
+    :hub => if kind == 0 { List.filled_by(count, other => other) } else { [0] }
+    :tree => [kind / 2, 2 * kind, 2 * kind + 1].filter(other => other < count)
+    :grid => [1, 100, count - 100, count - 1].map(step => (kind + step) % count)
+    :web => [(kind + 1) % count, rng.below(count), rng.below(count)]
+  }
+}
+
+// If each kind provokes `gain` events in all, each generation is that many times the last. Counting
+// each kind in a unit of its own hides that without changing it. A judgment whose time grows with
+// the cube of the kinds runs out of steps here.
+test "a large loop with few triggers for each kind is judged rightly, in good time" (seed: Int) {
+  var rng = random.new(seed), triggers = List<Trigger<Int>>()
+  (layout, gain) = (each(Layout.all), each(0.9, 1.1))
+  count = 10_000
+  units = List.filled_by(count, _ => 1.0 + 9.0 * rng.float())
+  for parent in 0..count {
+    children = neighbors(layout, parent, count, edit rng)
+    for child in children {
+      strength = gain / F64(children.size) * units[parent] / units[child]
+      triggers.push(Trigger { parent, child, strength, delay: Delay.exactly(1s) })
+    }
+  }
+
+  if gain < 1.0 {
+    expect Model<Int>([], triggers) succeeds
+  } else {
+    expect Model<Int>([], triggers) fails :runaway(kinds) and kinds.size == count
+  }
+}
