@@ -69,7 +69,9 @@ Feedback is judged a whole loop at a time. A page may provoke 50 fetches, so lon
 
 An event has an `id`, which counts from 0, a `time` and a `kind`. Its `cause` is `:spontaneous(source)` or `:provoked(parent, trigger)`, where `parent` is an id and the others are indexes in the model's lists. `parent()` is that id or none, `root` is the id of the spontaneous event that started its burst, and `generation` counts its ancestors.
 
-A run keeps only the next event of each source, and the next child of each parent and trigger, so its memory doesn't grow with its length. On one core it makes about 15 million events a second from a steady source, and about a million in a very large pileup. Checking a loop of n kinds takes n² memory and up to n³ time, which is 0.3 s for 1,000 kinds that all provoke each other.
+A run keeps only the next event of each source, and the next child of each parent and trigger, so its memory doesn't grow with its length. On one core it makes about 15 million events a second from a steady source, and about a million in a very large pileup.
+
+A loop of many kinds with a few triggers each is checked a generation at a time, which takes about 10 ms for a site of 10,000 pages. If n generations don't settle a loop of n kinds, as when it nearly breaks even, or if it has very many triggers, checking it takes n² memory and up to n³ time. That's 0.3 s for 1,000 kinds, and over a minute for 10,000.
 
 ## What's proved
 The proofs are checked with Int as the kind. The laws about whole runs are in src/proved.stet, and hold for every model and all random numbers.

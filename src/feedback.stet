@@ -18,8 +18,12 @@ const margin = 1e-9
 // Kinds are numbered from 0, and a strength is finite and not negative.
 type Link { parent: Size, child: Size, strength: F64 }
 
+// Kinds that all lead to each other, numbered afresh, and the links between them.
+type Loop { size: Size, links: List<Link> }
+  claim every link in @links { link.parent < @size and link.child < @size }
+
 type Matrix { size: Size, rows: List<List<F64>> }
-  where rows.size == size and every row in rows { row.size == size }
+  claim @rows.size == @size and every row in @rows { row.size == @size }
 
 // Returns a group of kinds whose feedback would grow forever, if there is one, in the order that
 // the triggers first name them. Only a loop can grow, so each group of kinds that all lead to each
@@ -35,7 +39,7 @@ internal fn find_runaway<Kind: Owned + Copy + Key>(triggers: [Trigger<Kind>]) ->
   groups = graph.strongly_connected_components(links_by_parent.keys(), edges)
   var ratings = Map<Kind, Rating>()
   for level, group in groups {
-    sizes = burst_sizes(Matrix.within(group, links_by_parent)) else return kinds_in(group, kinds)
+    sizes = find_weights(Loop.within(group, links_by_parent)) else return kinds_in(group, kinds)
     for index, number in group {
       weight = Weight.of(sizes[index]) else return kinds_in(group, kinds)
       ratings[kind_at(number, kinds)] = Rating { level, weight }
@@ -68,38 +72,74 @@ fn kinds_in<Kind: Owned + Copy>(group: [Size], kinds: [Kind]) -> List<Kind> {
   group.sorted().map(number => kind_at(number, kinds))
 }
 
-// The strengths between the kinds of one group.
-fn Matrix.within(group: [Size], links_by_parent: Map<Size, List<Link>>) -> Matrix {
-  var columns = Map<Size, Size>()
-  for column, kind in group {
-    invariant columns.all((_, it) => it < group.size)
+// The links that have any strength within one group, each made stronger by the margin.
+fn Loop.within(group: [Size], links_by_parent: Map<Size, List<Link>>) -> Loop {
+  claim result.size == group.size
 
-    columns[kind] = column
+  var numbers = Map<Size, Size>()
+  for number, kind in group {
+    invariant numbers.all((_, it) => it < group.size)
+
+    numbers[kind] = number
   }
 
-  var rows = List<List<F64>>()
-  for kind in group {
-    var row = List.filled(group.size, 0.0)
-    if links_by_parent.get(kind) is some(links) {
-      for link in links {
-        if columns.get(link.child) is some(column) { row[column] += link.strength }
+  var links = List<Link>()
+  for parent, kind in group {
+    for link in links_by_parent.get(kind) else continue {
+      if link.strength > 0.0 and numbers.get(link.child) is some(child) {
+        links.push(Link { parent, child, strength: link.strength * (1.0 + margin) })
       }
     }
-
-    rows.push(row)
   }
 
-  Matrix { size: group.size, rows }
+  Loop { size: group.size, links }
 }
 
-// The expected size of the burst that one event of each kind starts, counting itself, if every
-// strength were larger by the margin. It solves sizes = 1 + strengths * sizes, by Gaussian
-// elimination, and returns none if they're infinite.
+// Returns a weight for each kind, or none if the loop runs away.
+//
+// It counts the descendants that an event of each kind expects, a generation at a time. Once every
+// kind expects less than one, each outweighs its children if its weight is its burst so far. Once
+// every kind expects one or more, they never dwindle. A generation takes one pass over the links,
+// where solving takes up to the cube of the kinds, however few the links are.
+fn find_weights(feedback: Loop) -> List<F64>? {
+  claim if result is some(found) { found.size == feedback.size }
+
+  // With this many links, counting could take longer than solving.
+  if F64(feedback.links.size) >= F64(feedback.size).powi(2) / 32.0 {
+    return burst_sizes(Matrix.of(feedback))
+  }
+
+  // This many generations go once around a ring. If they don't decide, the loop has to be solved.
+  var sizes = List.filled(feedback.size, 0.0), generation = List.filled(feedback.size, 1.0)
+  for _ in 0..feedback.size {
+    var next = List.filled(feedback.size, 0.0)
+    for link in feedback.links { next[link.parent] += link.strength * generation[link.child] }
+    for kind, count in generation { sizes[kind] += count }
+
+    if next.all(count => count < 1.0) { return sizes }
+    if next.all(count => count >= 1.0) { return none }
+    if next.any(count => not count.is_finite()) { return none }
+    generation = next
+  }
+
+  burst_sizes(Matrix.of(feedback))
+}
+
+fn Matrix.of(feedback: Loop) -> Matrix {
+  claim result.size == feedback.size
+
+  var rows = List.filled(feedback.size, List.filled(feedback.size, 0.0))
+  for link in feedback.links { rows[link.parent][link.child] += link.strength }
+  Matrix { size: feedback.size, rows }
+}
+
+// The expected size of the burst that one event of each kind starts, counting itself. It solves
+// sizes = 1 + strengths * sizes, by Gaussian elimination, and returns none if they're infinite.
 fn burst_sizes(strengths: Matrix) -> List<F64>? {
   claim if result is some(found) { found.size == strengths.size }
 
   count = strengths.size
-  var rows = strengths.rows.map(row => row.map(strength => strength * (1.0 + margin)))
+  var rows = copy strengths.rows
   var sizes = List.filled(count, 1.0)
 
   // Rewrites each kind's equation in terms of the later kinds alone.

@@ -101,3 +101,27 @@ test "it finds the tipping point among many kinds" (seed: Int) {
 
   expect (runaway_among(links) is none) == (gain < 1.0)
 }
+
+// The same for a loop that's sparse enough to be counted by generations. Counting decides the outer
+// gains if the units are alike, and leaves the others to be solved.
+test "it finds the tipping point of a sparse loop" (seed: Int) {
+  var rng = random.new(seed)
+  gain = each(0.95, 0.999_999_99, 1.0, 1.05)
+  (count, spread) = (70, each(0, 1, 100))
+  units = List.filled_by(count, _ => (10.0).powi(rng.between(-spread, spread)))
+  var links = List<Link>()
+  for parent in 0..count {
+    for child in [(parent + 1) % count, rng.below(count)] {
+      links.push(Link { parent, child, strength: gain / 2.0 * units[parent] / units[child] })
+    }
+  }
+
+  expect (runaway_among(links) is none) == (gain < 1.0)
+}
+
+test "a long ring whose product is out of a float's range along the way is still refused" {
+  shift = each(0..5)
+  strengths = [1e-200, 1e-200, 1e200, 1e200, 10.0] + List.filled(95, 1.0)
+  expect runaway(List.filled_by(100, i => (i, (i + 1) % 100, strengths[(i + shift) % 100])))
+    is not none
+}
