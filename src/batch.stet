@@ -6,12 +6,13 @@ import ./problem { Problem }
 
 type Count = Int where it >= 1
 
-type Sizes = between(low: Count, high: Count) | weighted(sizes: List<Count>, weights: List<F64>)
+// Weighted sizes divide the range from 0 to 1 between them, and `ends` says where each share ends.
+type Sizes = between(low: Count, high: Count) | weighted(sizes: List<Count>, ends: List<F64>)
 
 pub type Batch { sizes: Sizes, pub readonly mean: F64 }
   claim match @sizes {
     :between(low, high) => low <= high
-    :weighted(sizes, weights) => sizes.size == weights.size
+    :weighted(sizes, ends) => sizes.size == ends.size
   }
 
 // One event for each arrival.
@@ -28,29 +29,31 @@ pub fn Batch.between(low: Int, high: Int) -> Batch fails Problem {
 
 // Takes pairs of a size and its weight. Each size is as likely as its share of the total weight.
 pub fn Batch.weighted(choices: [(Int, F64)]) -> Batch fails Problem {
-  var sizes = List<Count>(), total = 0.0
+  var sizes = List<Count>(), totals = List<F64>(), total = 0.0
   for (size, weight) in choices {
     if size < 1 { fail :bad_batch_size(size) }
     if weight < 0.0 { fail :bad_batch_weights }
     sizes.push(size)
     total += weight
+    totals.push(total)
   }
 
   if not (total > 0.0 and total.is_finite()) { fail :bad_batch_weights }
 
-  // The weights are scaled to add up to 1, since a draw among tiny ones would be badly rounded.
-  weights = choices.map(((_, weight)) => weight / total)
   var mean = 0.0
-  for index, size in sizes { mean += F64(size) * weights[index] }
-  Batch { sizes: :weighted(sizes, weights), mean }
+  for (size, weight) in choices { mean += F64(size) * (weight / total) }
+
+  // The totals are scaled to end at 1, since a draw among tiny ones would be badly rounded.
+  Batch { sizes: :weighted(sizes, ends: totals.map(so_far => so_far / total)), mean }
 }
 
 internal fn Batch.draw(self, edit rng: random.Rng) -> Count {
   match @sizes {
     :between(low, high) => if low == high { low } else { rng.between(low, high) }
-    :weighted(sizes, weights) => {
-      index = rng.weighted(weights) else panic("a batch's weights have no positive total")
-      sizes[index]
+    :weighted(sizes, ends) => {
+      point = rng.float()
+      index = ends.partition_point(end => end <= point)
+      sizes.get(index) else panic("a batch's shares don't reach 1")
     }
   }
 }

@@ -21,17 +21,27 @@ type Parent { id: Int, time: Duration, root: Int, generation: Int } where 0 <= g
 // A brood's next child, which is at `point` on the way from 0 to the trigger's strength.
 type Brood { time: Duration, parent: Parent, trigger: Size, point: F64 }
 
+// The triggers of one kind are laid end to end, each as long as its strength, so that an event can
+// search for those that give it a child. This is where one of them lies.
+type Stretch { trigger: Size, start: F64, end: F64 }
+
+// No exponential draw is this long, so the rest of a stretch would never hold a first child. It's
+// left out, or a huge strength would round away those that follow it.
+const longest_stretch = 64.0
+
 internal type Children<Kind: Owned + Copy + Key> {
   internal readonly triggers: List<Trigger<Kind>>,
-  triggers_by_parent: Map<Kind, List<Size>>,
+  triggers_by_parent: Map<Kind, List<Stretch>>,
   rng: random.Rng,
   queue: Heap<Brood>,
 
   // Every event that has had its chance to provoke. Only the proofs keep this.
   internal readonly history: ProofOnly<List<Event<Kind>>> = proof_only([]),
 }
-  claim every kind, indexes in @triggers_by_parent {
-    every index in indexes { index < @triggers.size and @triggers[index].parent == kind }
+  claim every kind, stretches in @triggers_by_parent {
+    every stretch in stretches {
+      stretch.trigger < @triggers.size and @triggers[stretch.trigger].parent == kind
+    }
   }
   claim lists_every_trigger(@triggers_by_parent, @triggers)
   claim is_heap(@queue.items(), is_earlier)
@@ -49,9 +59,12 @@ internal fn Children.new(
   claim result.parents_precede(0)
   claim identical(result.triggers, old triggers) and result.history.size == 0
 
-  var triggers_by_parent = Map<Kind, List<Size>>()
+  var triggers_by_parent = Map<Kind, List<Stretch>>()
   for index, trigger in triggers {
-    triggers_by_parent.get_or_insert(trigger.parent, []).push(index)
+    edit stretches = triggers_by_parent.get_or_insert(trigger.parent, [])
+    start = stretches.last()?.end else 0.0
+    end = start + min(trigger.strength, longest_stretch)
+    stretches.push(Stretch { trigger: index, start, end })
   }
 
   Children { triggers, triggers_by_parent, rng: random.new(rng.next()), queue: Heap() }
@@ -70,23 +83,26 @@ internal fn Children.provoke(edit self, event: Event<Kind>) {
   claim identical(@triggers, old @triggers) and identical(@history, old @history + [event])
 
   @history = proof_only(@history + [event])
-  indexes = @triggers_by_parent.get(event.kind) else return
+  stretches = @triggers_by_parent.get(event.kind) else return
   parent = Parent { id: event.id, time: event.time, root: event.root, generation: event.generation }
 
-  // An exponential gap has no memory, so what overshoots one trigger is a fair draw for the next.
-  var point = draw_exponential(edit @rng)
-  for index in indexes {
-    trigger = @triggers[index]
-    if point >= trigger.strength {
-      point -= trigger.strength
-      continue
+  // An exponential gap has no memory, so what overshoots one stretch is a fair draw for the next.
+  var next = 0, passed = 0.0
+  loop {
+    // This is written out to shorten the proof, which each importer's release repeats.
+    invariant @next_place() >= (old self).next_place() or @next_place() >= (event.time, 1, event.id)
+    decreases stretches.size - next
+
+    reached = passed + draw_exponential(edit @rng)
+    next += stretches[next..].partition_point(stretch => stretch.end <= reached)
+    Stretch { trigger, start, end } = stretches.get(next) else break
+    point = reached - start
+    if @triggers[trigger].child_time(parent.time, point) is some(time) {
+      @queue.push(Brood { time, parent, trigger, point }, is_earlier)
     }
 
-    if trigger.child_time(parent.time, point) is some(time) {
-      @queue.push(Brood { time, parent, trigger: index, point }, is_earlier)
-    }
-
-    point = draw_exponential(edit @rng)
+    passed = end
+    next += 1
   }
 }
 
@@ -146,11 +162,12 @@ internal spec fn Children.parents_precede(self, id: Int) -> Bool {
 
 // Whether each trigger can be found by its parent's kind, so that `provoke` misses none.
 spec fn lists_every_trigger<Kind: Owned + Key>(
-  triggers_by_parent: Map<Kind, List<Size>>,
+  triggers_by_parent: Map<Kind, List<Stretch>>,
   triggers: [Trigger<Kind>],
 ) -> Bool {
   every index, trigger in triggers {
-    triggers_by_parent.get(trigger.parent) is some(indexes) and indexes.has(index)
+    triggers_by_parent.get(trigger.parent) is some(stretches)
+      and stretches.any(stretch => stretch.trigger == index)
   }
 }
 

@@ -188,3 +188,15 @@ test "a page that provokes one of 100,000 items doesn't slow a run to a crawl" {
   var events = Model([Source { kind: 0, rate: Rate.constant(1000.0) }], triggers).events(edit rng)
   expect is_plausible(events.until(100s).size, 200_000.0, variance: 500_000.0)
 }
+
+// The huge brood is due after the others have all come.
+test "a trigger keeps its strength and its delay after a huge one" {
+  huge = trigger(:visit, :click, each(50.0, 1e17, F64.max_value()), Delay.exactly(1h))
+  small = trigger(:visit, :retry, 0.5, Delay.between(0s, 1s))
+  var events = run(Model([visits()], [huge, huge, small]), seed: 13)
+  all = events.until(1m)
+  waits = all.filter_map(event => event.time - all[try event.parent()].time)
+  mean = 0.5 * F64(all.size - waits.size)
+  expect is_plausible(waits.size, mean, variance: mean)
+  expect is_plausible(waits.count(wait => wait < 500ms), mean / 2.0, variance: mean / 2.0)
+}
