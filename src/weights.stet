@@ -36,11 +36,18 @@ internal fn find_overloaded<Kind: Owned + Copy + Key>(
     if child.level < parent.level { continue }
 
     edit load = loads.get_or_insert(trigger.parent, 0.0)
-    load += trigger.strength * (child.weight / parent.weight)
+    load = add_to_load(load, trigger.strength * (child.weight / parent.weight))
     if not load < max_load { return trigger.parent }
   }
 
   none
+}
+
+internal fn add_to_load(load: F64, share: F64) -> F64 {
+  // No part of a share is rounded away, so no number of small ones can go unnoticed.
+  claim if 0.0 <= load <= 1.0 and 0.0 <= share <= 1.0 and result < 1.0 { result - load >= share }
+
+  load + share
 }
 
 // Whether there are levels and weights that show that these triggers' feedback dies out.
@@ -80,7 +87,7 @@ internal spec fn load_on<Kind: Owned + Copy + Key>(
       and ratings.get(kind) is some(parent)
       and ratings.get(last.child) is some(child)
       and child.level == parent.level {
-    earlier + last.strength * (child.weight / parent.weight)
+    add_to_load(earlier, last.strength * (child.weight / parent.weight))
   } else {
     earlier
   }
