@@ -23,5 +23,5 @@
 - Within one microsecond, spontaneous events come first, in the order of their sources, and then children, in the order of their parents.
 - Adding triggers, or sources at the end of the list, leaves the times of the other sources' events as they were for a given seed.
 - Two triggers between the same kinds add up.
-- Feedback within one part in a billion of breaking even is refused, so that strengths such as 0.7, 0.2 and 0.1 count as 1. A loop whose mean burst is too large for a float may be refused too.
+- Feedback is refused if making every strength larger by one part in a billion would let it break even, so that strengths such as 0.7, 0.2 and 0.1 count as 1. That margin widens for a kind with over a million triggers in one loop, to cover rounding. A loop whose mean burst is too large for a float may be refused too.
 - A runaway loop is refused even if no source feeds it. The refusal names one group of kinds that all lead to each other, in the order that the triggers first name them.

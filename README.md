@@ -90,7 +90,7 @@ These say that every event that comes is right, and not that every event that sh
 - No Model has a group of kinds in which each provokes, on average, one or more events of the group. That covers a retry that provokes 1.5 retries, two triggers of 0.6 that add up, and a ring of strengths of 1.
 - More generally, every Model's kinds can be given levels and weights, such that no trigger with any strength leads up a level, and each event outweighs the children that it expects on its own level. That also covers a loop of unequal strengths, such as 50 and 1/40.
 
-Both hold because `Model(…)` checks the weights against your own triggers, on every call, and accepts nothing that fails. The proof is that the check is right and can't be skipped. Its sums are in floats, with 5 parts in ten billion to spare for rounding. That such weights make every burst die out is a standard theorem, which src/weights.stet explains but doesn't prove.
+Both hold because `Model(…)` checks the weights against your own triggers, on every call, and accepts nothing that fails. The proof is that the check is right and can't be skipped. It works in floats. Its sums are proved to round up, so no strength is lost among many, and it leaves 5 parts in ten billion to spare for the rounding of each term. That such weights make every burst die out is a standard theorem, which src/weights.stet explains but doesn't prove.
 
 **Expected numbers**
 - `expected_spontaneous` adds up `rate.expected` times the mean batch size, for every source of the kind. Those two numbers are only tested.

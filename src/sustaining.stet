@@ -2,7 +2,7 @@
 // kinds that keeps itself going. This file is only here for its proofs.
 
 import ./trigger { Trigger }
-import ./weights { Rating, Weight, dies_out, load_on, never_climbs, shrinks_under }
+import ./weights { Rating, Weight, add_to_load, dies_out, load_on, never_climbs, shrinks_under }
 
 // Whether an event of any kind in this group provokes, on average, at least one more in the group.
 internal spec fn sustains_itself(group: [Int], triggers: [Trigger<Int>]) -> Bool {
@@ -84,13 +84,15 @@ proof fn load_covers_children(
 proof fn add_heavier_children(count: F64, load: F64, strength: F64, child: Weight, parent: Weight) {
   require 0.0 <= count <= load, strength.is_finite(), strength >= 0.0
 
-  claim count <= load + strength * (child / parent)
+  claim count <= add_to_load(load, strength * (child / parent))
   claim if child >= parent {
-    0.0 <= count + strength <= load + strength * (child / parent)
+    0.0 <= count + strength <= add_to_load(load, strength * (child / parent))
   }
 
   prove child / parent >= 0.0 and (child / parent).is_finite()
   prove strength * (child / parent) >= 0.0
+  prove strength * (child / parent) + 2.0 * F64.epsilon() >= strength * (child / parent)
+  prove add_to_load(load, strength * (child / parent)) >= load + strength * (child / parent)
 
   if child >= parent {
     prove child / parent >= 1.0

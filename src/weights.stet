@@ -10,7 +10,8 @@ import ./trigger { Trigger }
 internal type Weight = F64 where it.is_finite() and it >= 1.0
 internal data Rating { level: Size, weight: Weight }
 
-// No term of a load is negative, so its rounding is far less than the room that this leaves.
+// Each share is rounded by a tiny part of itself, and their sum is rounded up, so a true load is
+// within the room that this leaves.
 const max_load = 0.999_999_999_5
 
 // Returns a kind that doesn't outweigh its children, if there is one.
@@ -43,11 +44,12 @@ internal fn find_overloaded<Kind: Owned + Copy + Key>(
   none
 }
 
+// Adds a little extra, which is more than rounding can take from a sum that's below 1.
 internal fn add_to_load(load: F64, share: F64) -> F64 {
   // No part of a share is rounded away, so no number of small ones can go unnoticed.
   claim if 0.0 <= load <= 1.0 and 0.0 <= share <= 1.0 and result < 1.0 { result - load >= share }
 
-  load + share
+  load + (share + 2.0 * F64.epsilon())
 }
 
 // Whether there are levels and weights that show that these triggers' feedback dies out.
