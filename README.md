@@ -84,7 +84,7 @@ The proofs are checked with Int as the kind. The laws about whole runs are in sr
 - No spontaneous event falls where the pieces that you gave its source are zero, nor before the start, nor after pieces that don't repeat. `rate.at` is zero at just those times, and a list of pieces is refused just when it breaks the limits in NOTES.md.
 - Reading in several windows gives exactly the same events as reading once, and leaves the run in the same state.
 
-These say that every event that comes is right, and not that every event that should come does. That's only tested.
+These say that every event that comes is right. It's also proved that a run never ends while an arrival or a child is waiting, but that every event that should come is scheduled is only tested.
 
 **Feedback**
 - No Model has a group of kinds in which each provokes, on average, one or more events of the group. That covers a retry that provokes 1.5 retries, two triggers of 0.6 that add up, and a ring of strengths of 1.

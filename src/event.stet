@@ -14,6 +14,9 @@ pub data Event<Kind: Owned> {
 
 // The id of the event that provoked this one, or none if it's spontaneous.
 pub fn Event.parent(self) -> Int? {
+  // The laws about children would say nothing of one for which this was none.
+  claim (result is none) == (@cause is :spontaneous(_))
+
   match @cause {
     :spontaneous(_) => none
     :provoked(parent, _) => parent

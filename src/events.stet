@@ -29,6 +29,9 @@ internal fn Events.new(
 
 // The time of the next event, or none if there will be no more.
 pub fn Events.next_time(self) -> Duration? {
+  // A run never ends while an arrival or a child is waiting.
+  claim (result is none) == (@arrivals.is_empty() and @children.is_empty())
+
   time = min(@arrivals.next_time(), @children.next_time())
   if time < end_of_time { time } else { none }
 }

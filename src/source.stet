@@ -88,6 +88,8 @@ fn Cursor.draw_time(edit self, rate: Rate) -> Duration? {
 
 fn is_earlier(a: Due, b: Due) -> Bool { (a.time, a.source) < (b.time, b.source) }
 
+internal spec fn Arrivals.is_empty(self) -> Bool { @queue.items().is_empty() }
+
 // The next event's place in the run's order.
 internal spec fn Arrivals.next_place(self) -> (Duration, Int, Int) {
   (@next_time(), 0, @queue.peek()?.source else 0)

@@ -150,6 +150,8 @@ fn is_earlier(a: Brood, b: Brood) -> Bool {
   (a.time, a.parent.id, a.trigger) < (b.time, b.parent.id, b.trigger)
 }
 
+internal spec fn Children.is_empty(self) -> Bool { @queue.items().is_empty() }
+
 // The next child's place in the run's order.
 internal spec fn Children.next_place(self) -> (Duration, Int, Int) {
   (@next_time(), 1, @queue.peek()?.parent.id else 0)
