@@ -60,7 +60,7 @@ Feedback is judged a whole loop at a time. A page may provoke 50 fetches, so lon
 | Call | It returns |
 |-|-|
 | `model.events(edit rng)` | A new run. The same model and generator state give the same run |
-| `events.next()` | The next event, or none if there will be no more. A run is an Iterator, so `for event in events` works too, though it may never end |
+| `events.next()` | The next event, or none if there will be no more. A run is an Iterator, so `for event in take events` works too, though it uses the run up and may never end |
 | `events.next_before(end)` | The next event, if it comes before `end` |
 | `events.until(end)` | A list of the unread events that come before `end` |
 | `events.next_time()` | When the next event is due, so that you can sleep until then |
@@ -69,7 +69,7 @@ Feedback is judged a whole loop at a time. A page may provoke 50 fetches, so lon
 
 An event has an `id`, which counts from 0, a `time` and a `kind`. Its `cause` is `:spontaneous(source)` or `:provoked(parent, trigger)`, where `parent` is an id and the others are indexes in the model's lists. `parent()` is that id or none, `root` is the id of the spontaneous event that started its burst, and `generation` counts its ancestors.
 
-A run keeps only the next event of each source, and the next child of each parent and trigger, so its memory doesn't grow with its length. On one core it makes about 15 million events a second from a steady source, and about a million in a very large pileup.
+A run keeps only the next event of each source, and the next child of each parent and trigger, so its memory depends on how many parents still have children to come, and not on how many events have been read. Long lists of sources, pieces, batch sizes or triggers are searched, and not read through for each event. On one core it makes about 15 million events a second from a steady source, and about a million in a very large pileup.
 
 A loop of many kinds with a few triggers each is checked a generation at a time, which takes about 10 ms for a site of 10,000 pages. If n generations don't settle a loop of n kinds, as when it nearly breaks even, or if it has very many triggers, checking it takes n² memory and up to n³ time. That's 0.3 s for 1,000 kinds, and over a minute for 10,000.
 
@@ -97,8 +97,8 @@ Both hold because `Model(…)` checks the weights against your own triggers, on 
 
 ## What's only tested
 - The height of `rate.at` where it isn't zero, and that the expected numbers are the area under it.
-- The traffic has the right amount and shape: the counts, gaps, batch sizes, broods and delays, including their tails. It's also compared with a textbook simulation of a Hawkes process.
+- The traffic has the right amount and shape: the counts, gaps, batch sizes, broods and delays, including their tails and the edges of what's accepted. It's also compared with a textbook simulation of a Hawkes process.
 - Sources are independent of each other and of the children, and adding to a model leaves its earlier sources' events as they were.
 - No pileup is cut short. Whole runs are counted to beyond generation 1,000, and with hundreds of thousands of children waiting.
-- Feedback that dies out is accepted, and a refusal names kinds that really do run away. Both are compared with an exact answer on random models of three kinds.
+- Feedback that dies out is accepted, and a refusal names kinds that really do run away. Both are compared with an exact answer on random models of three kinds. Larger loops, of up to 10,000 kinds, are tried on each side of breaking even.
 - The package's own checks never panic. For example, a run would panic sooner than place an arrival in a piece that's silent, and `Model(…)` would if it had grouped the loops wrongly.
