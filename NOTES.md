@@ -3,6 +3,7 @@
 ## Open questions
 - **Is feedback that exactly breaks even "growing forever"?** It's refused. If each event provokes one more on average, every burst still ends, but the traffic from a steady source rises without limit.
 - **Does a rate count batches or events?** It counts arrivals, each of which brings one batch. The expected number of spontaneous events counts every member of a batch.
+- **Should a huge loop that nearly breaks even be refused as too hard to check?** It's judged exactly, which takes over a minute and 1.5 GB for 10,000 kinds, and more memory than most machines have for 100,000. The alternative is a limit, which would refuse some feedback that dies out.
 
 ## Rules that always hold
 1. Events come out in time order.
