@@ -1,9 +1,7 @@
 # Notes
 
 ## Open questions
-- **Is feedback that exactly breaks even "growing forever"?** It's refused. If each event provokes one more on average, every burst still ends, but the traffic from a steady source rises without limit.
-- **Does a rate count batches or events?** It counts arrivals, each of which brings one batch. The expected number of spontaneous events counts every member of a batch.
-- **Should a huge loop that nearly breaks even be refused as too hard to check?** It's judged exactly, which takes over a minute and 1.5 GB for 10,000 kinds, and more memory than most machines have for 100,000. The alternative is a limit, which would refuse some feedback that dies out.
+None.
 
 ## Rules that always hold
 1. Events come out in time order.
@@ -12,6 +10,10 @@
 4. Reading in several windows gives exactly the same events as reading once.
 5. Feedback that would grow forever is refused.
 6. The traffic is what I described: on average, a window has as many spontaneous events as the package said to expect, and each event has as many children as I asked for, however deep in a burst it is. Sources are independent of each other.
+7. A failed attempt with retries left is retried exactly once, within that delay's bounds, unless time ends first. No other attempt is retried.
+8. Nothing fails where its chance is 0, everything fails where it's 1, and a failed attempt never sets off a success-only trigger.
+
+A retry is a child, and rules 1 to 5 hold with retry policies too.
 
 ## Other rules
 - Where two pieces meet, the later one gives the rate. Before time zero, every rate is zero.
@@ -21,8 +23,10 @@
 - A window that's empty or reversed expects no events. Reading up to a time that has already been passed gives none.
 - The events of a batch share one time. Each is spontaneous, and starts its own burst.
 - A child may come where the rate is zero, and in the same microsecond as its parent.
-- Within one microsecond, spontaneous events come first, in the order of their sources, and then children, in the order of their parents.
+- Within one microsecond, spontaneous events come first, in the order of their sources, and then children, in the order of their parents. One parent's children come in the order of their triggers, and then its retry.
 - Adding triggers, or sources at the end of the list, leaves the times of the other sources' events as they were for a given seed.
+- Starting a run takes as many numbers from the caller's generator with policies as without, so later runs from it keep their spontaneous times too.
+- A policy whose chance is always 0 changes no event for a given seed, and nor does marking a trigger success-only if its parent never fails.
 - Two triggers between the same kinds add up.
 - Feedback is refused if making every strength larger by one part in a billion would let it break even, so that strengths such as 0.7, 0.2 and 0.1 count as 1. That margin widens for a kind with over a million triggers in one loop, to cover rounding. A loop whose mean burst is too large for a float may be refused too.
 - A runaway loop is refused even if no source feeds it. The refusal names one group of kinds that all lead to each other, in the order that the triggers first name them.
