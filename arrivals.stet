@@ -5,6 +5,7 @@ pub module
 must only panic explicitly
 
 import ./src/batch
+import ./src/chance
 import ./src/delay
 import ./src/event
 import ./src/events
@@ -15,7 +16,7 @@ import ./src/source
 import ./src/span
 import ./src/trigger
 
-// A flat or sloping stretch of a rate.
+// A flat or sloping stretch of a rate or a chance.
 pub type Piece = span.Piece
 
 // Arrivals per second, as a function of the time since the start.
@@ -32,6 +33,9 @@ pub type Delay = delay.Delay
 
 // How strongly one kind of event provokes another, or more of its own.
 pub type Trigger<Kind: Owned> = trigger.Trigger<Kind>
+
+// How likely an attempt is to fail, as a function of the time since the start.
+pub type Chance = chance.Chance
 
 // A whole description of traffic, from which any number of runs can be made.
 pub type Model<Kind: Owned + Copy + Key> = model.Model<Kind>

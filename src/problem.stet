@@ -10,6 +10,7 @@ pub type Problem =
   | reversed_range
   | bad_strength(F64)
   | runaway(kinds: List<Text>)
+  | bad_chance(F64)
 
 Problem is Shown {
   fn text(self) -> Text {
@@ -27,6 +28,7 @@ Problem is Shown {
       :bad_strength(strength) =>
         "a trigger's strength must be finite and at least 0, and not {strength}"
       :runaway(kinds) => "the feedback through {kinds.join(", ")} would grow forever"
+      :bad_chance(chance) => "a chance of failing must be from 0 to 1, and not {chance}"
     }
   }
 }

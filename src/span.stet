@@ -12,6 +12,7 @@ const max_rate = 1e100
 const smallest_positive = F64.from_bits(1)
 
 // Rates are in arrivals per second. A slope goes in a straight line from one rate to the other.
+// In a Chance, the same numbers are chances of failing.
 pub type Piece = flat(rate: F64, length: Duration) | slope(from: F64, to: F64, length: Duration)
 
 // A piece that has been checked and placed in time. It includes its start, and not its end.
