@@ -10,6 +10,7 @@ import ./src/delay
 import ./src/event
 import ./src/events
 import ./src/model
+import ./src/policy
 import ./src/problem
 import ./src/rate
 import ./src/source
@@ -36,6 +37,9 @@ pub type Trigger<Kind: Owned> = trigger.Trigger<Kind>
 
 // How likely an attempt is to fail, as a function of the time since the start.
 pub type Chance = chance.Chance
+
+// When the events of one kind fail.
+pub type Policy<Kind: Owned> = policy.Policy<Kind>
 
 // A whole description of traffic, from which any number of runs can be made.
 pub type Model<Kind: Owned + Copy + Key> = model.Model<Kind>

@@ -8,8 +8,9 @@ pub data Event<Kind: Owned> {
   time: Duration,  // The time since the start, to the microsecond.
   kind: Kind,
   cause: Cause,
-  root: Int,        // The id of the spontaneous event that started its burst, which may be its own.
+  root: Int,  // The id of the spontaneous event that started its burst, which may be its own.
   generation: Int,  // How many ancestors it has.
+  failed: Bool = false,  // Only a kind that has a policy can fail.
 }
 
 // The id of the event that provoked this one, or none if it's spontaneous.

@@ -2,7 +2,9 @@
 
 import random
 
+import ./attempts { Attempts }
 import ./event { Event }
+import ./policy { Policy }
 import ./source { Arrivals, Source, can_arrive }
 import ./span { end_of_time }
 import ./trigger { Children, Trigger, is_child_of }
@@ -11,6 +13,7 @@ import ./trigger { Children, Trigger, is_child_of }
 pub type Events<Kind: Owned + Copy + Key> {
   arrivals: Arrivals<Kind>,
   children: Children<Kind>,
+  attempts: Attempts<Kind>,
   next_id: Int,
 }
   claim @next_id >= 0 and @children.parents_precede(@next_id)
@@ -18,13 +21,17 @@ pub type Events<Kind: Owned + Copy + Key> {
 internal fn Events.new(
   take sources: List<Source<Kind>>,
   take triggers: List<Trigger<Kind>>,
+  take policies: List<Policy<Kind>>,
   edit rng: random.Rng,
 ) -> Events<Kind> {
   claim result.has_read(old sources, old triggers, [])
 
   // The children's seed is taken first, so that it doesn't depend on the number of sources.
-  children = Children.new(triggers, edit rng)
-  Events { arrivals: Arrivals.new(sources, edit rng), children, next_id: 0 }
+  // Attempts use another stream of it, since taking one more number would change every later seed.
+  seed = rng.next()
+  children = Children.new(triggers, random.new(seed))
+  attempts = Attempts.new(policies, random.stream(seed, 1))
+  Events { arrivals: Arrivals.new(sources, edit rng), children, attempts, next_id: 0 }
 }
 
 // The time of the next event, or none if there will be no more.
@@ -65,13 +72,14 @@ pub Events<Kind: Owned + Copy + Key> is Iterator {
     }
 
     time = try @next_time()
-    event = if @arrivals.next_time() == time {
+    var event = if @arrivals.next_time() == time {
       @arrivals.pop(@next_id)
     } else {
       @children.pop(@next_id)
     }
 
     @next_id += 1
+    event.failed = @attempts.draw_failure(event)
     @children.provoke(event)
     event
   }

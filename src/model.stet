@@ -4,6 +4,7 @@ import random
 
 import ./events { Events }
 import ./feedback { find_runaway }
+import ./policy { Policies, Policy }
 import ./problem { Problem }
 import ./source { Source }
 import ./trigger { Trigger }
@@ -12,6 +13,7 @@ import ./weights { dies_out }
 pub type Model<Kind: Owned + Copy + Key> {
   pub readonly sources: List<Source<Kind>>,
   pub readonly triggers: List<Trigger<Kind>>,
+  pub readonly policies: List<Policy<Kind>>,
 }
   claim every trigger in @triggers { trigger.strength.is_finite() and trigger.strength >= 0.0 }
   claim dies_out(@triggers)
@@ -20,9 +22,12 @@ pub type Model<Kind: Owned + Copy + Key> {
 pub fn Model.new<Kind: Owned + Copy + Key + Shown>(
   take sources: List<Source<Kind>>,
   take triggers: List<Trigger<Kind>> = [],
+  take policies: List<Policy<Kind>> = [],
 ) -> Model<Kind> fails Problem {
   claim if succeeds {
-    identical(result.sources, old sources) and identical(result.triggers, old triggers)
+    identical(result.sources, old sources)
+      and identical(result.triggers, old triggers)
+      and identical(result.policies, old policies)
   }
 
   for trigger in triggers {
@@ -30,14 +35,19 @@ pub fn Model.new<Kind: Owned + Copy + Key + Shown>(
     if not (strength.is_finite() and strength >= 0.0) { fail :bad_strength(strength) }
   }
 
+  by_kind = Policies(policies)
+  for index, policy in policies {
+    if by_kind.find(policy.kind) != index { fail :duplicate_policy("{policy.kind}") }
+  }
+
   if find_runaway(triggers) is some(kinds) { fail :runaway(kinds.map(kind => "{kind}")) }
-  Model { sources, triggers }
+  Model { sources, triggers, policies }
 }
 
 // Starts a run at time zero. It takes a few numbers from `rng` now, and those and the model decide
 // all of its events.
 pub fn Model.events(self, edit rng: random.Rng) -> Events<Kind> {
-  Events.new(@sources, @triggers, edit rng)
+  Events.new(@sources, @triggers, @policies, edit rng)
 }
 
 // The expected number of spontaneous events at or after `from` and before `to`, either of one kind

@@ -11,6 +11,7 @@ pub type Problem =
   | bad_strength(F64)
   | runaway(kinds: List<Text>)
   | bad_chance(F64)
+  | duplicate_policy(kind: Text)
 
 Problem is Shown {
   fn text(self) -> Text {
@@ -29,6 +30,7 @@ Problem is Shown {
         "a trigger's strength must be finite and at least 0, and not {strength}"
       :runaway(kinds) => "the feedback through {kinds.join(", ")} would grow forever"
       :bad_chance(chance) => "a chance of failing must be from 0 to 1, and not {chance}"
+      :duplicate_policy(kind) => "{kind} has more than one retry policy"
     }
   }
 }

@@ -54,7 +54,7 @@ internal type Children<Kind: Owned + Copy + Key> {
 
 internal fn Children.new(
   take triggers: List<Trigger<Kind>>,
-  edit rng: random.Rng,
+  take rng: random.Rng,
 ) -> Children<Kind> {
   claim result.parents_precede(0)
   claim identical(result.triggers, old triggers) and result.history.size == 0
@@ -67,7 +67,7 @@ internal fn Children.new(
     stretches.push(Stretch { trigger: index, start, end })
   }
 
-  Children { triggers, triggers_by_parent, rng: random.new(rng.next()), queue: Heap() }
+  Children { triggers, triggers_by_parent, rng, queue: Heap() }
 }
 
 // The time of the next child, or the end of time if there's none to come.

@@ -1,0 +1,74 @@
+// Which events fail.
+import arrivals { Batch, Chance, Delay, Model, Policy, Problem, Rate, Source, Trigger }
+import random
+
+import ./helpers { is_plausible }
+import ./service { Call, calls, outage, requests, run }
+
+fn failing(kind: Call, chance: Chance) -> Policy<Call> { Policy { kind, chance } }
+
+test "events fail as often as a sloping, repeating chance says" {
+  chance = Chance.repeating([:slope(0.0, 1.0, 10s), :flat(0.0, 10s)])
+  all = run(Model([requests(1000.0, 60s)], [], [failing(:request, chance)]), seed: 1).list()
+  expect all.all(event => event.parent() is none)
+
+  windows = all.chunks_by(event => event.time / 5s).list()
+  expect windows.size == 12
+  for index, window in windows {
+    share = [0.25, 0.75, 0.0, 0.0][index % 4]
+    mean = share * F64(window.size)
+    expect is_plausible(window.count(event => event.failed), mean, variance: mean * (1.0 - share))
+  }
+}
+
+test "a child fails by its own kind's chance, at its own time" {
+  model = Model([requests(50.0, 100s)], [calls(:request, :query, 1.0)], [failing(:query, outage())])
+  all = run(model, seed: 2).list()
+  expect all.any(event => event.failed)
+  expect all.all(event => event.failed == (event.kind == :query and 60s <= event.time < 90s))
+}
+
+test "the events of a batch fail independently" {
+  source = Source { ..requests(1000.0, 8s), batch: Batch.exactly(3) }
+  all = run(Model([source], [], [failing(:request, Chance.constant(0.5))]), seed: 3).list()
+  outcomes = all.chunks(3).map(batch => batch.map(event => event.failed)).group_by(it => it)
+  mean = F64(all.size / 3) / 8.0
+  expect outcomes.size == 8 and outcomes.all((_, alike) => is_plausible(alike.size, mean, mean))
+}
+
+// If failures drew the same numbers as the source or the children, some of these would never
+// happen.
+test "whether an event fails doesn't depend on when it came, or on its children" {
+  policy = failing(:request, Chance.constant(0.5))
+  model = Model([requests(1.0, 1m)], [calls(:request, :query, (2.0).ln())], [policy])
+  outcomes = List
+    .filled_by(1000, seed => {
+      all = run(model, seed).list()
+      (all[0].failed, all[0].time < 693ms, all.any(event => event.parent() == 0))
+    })
+    .group_by(it => it)
+
+  expect outcomes.size == 8 and outcomes.all((_, alike) => is_plausible(alike.size, 125.0, 125.0))
+}
+
+test "a policy that never fails changes nothing, even in later runs from one generator" {
+  echo = Trigger { ..calls(:request, :request, 0.8), delay: Delay.exponential(1s) }
+  plain = Model([requests(10.0, 10s)], [echo])
+  with_policy = Model(plain.sources, plain.triggers, [failing(:request, Chance.constant(0.0))])
+  var rng = random.new(4), other_rng = random.new(4)
+  for _ in 0..3 {
+    expect with_policy.events(edit rng).list() == plain.events(edit other_rng).list()
+  }
+}
+
+test "two policies for one kind are refused" {
+  policies = [failing(:request, outage()), failing(:query, outage()), failing(:request, outage())]
+  expect Model([], [], policies[..2]) succeeds
+  expect Model([], [], policies) fails :duplicate_policy("request")
+  expect "{Problem.duplicate_policy("request")}" == "request has more than one retry policy"
+}
+
+test "a policy for a kind that nothing produces is accepted" {
+  model = Model([requests(10.0, 10s)], policies: [failing(:query, Chance.constant(1.0))])
+  expect run(model, seed: 5).list() == run(Model(model.sources), seed: 5).list()
+}

@@ -1,0 +1,21 @@
+// What the tests of policies share: a service whose requests make queries.
+
+import arrivals { Chance, Delay, Events, Model, Rate, Source, Trigger }
+import random
+
+pub type Call = request | query
+
+pub fn run(model: Model<Call>, seed: Int) -> Events<Call> {
+  var rng = random.new(seed)
+  model.events(edit rng)
+}
+
+pub fn requests(per_second: F64, length: Duration) -> Source<Call> {
+  Source { kind: :request, rate: Rate.once([:flat(per_second, length)]) }
+}
+
+pub fn calls(parent: Call, child: Call, strength: F64) -> Trigger<Call> {
+  Trigger { parent, child, strength, delay: Delay.exactly(1s) }
+}
+
+pub fn outage() -> Chance { Chance.once([:flat(0.0, 60s), :flat(1.0, 30s)]) }
