@@ -13,7 +13,13 @@ import ./span { end_of_time }
 
 // Each event of the parent kind provokes a random number of the child kind, which is `strength` on
 // average. Each child has its own delay.
-pub data Trigger<Kind: Owned> { parent: Kind, child: Kind, strength: F64, delay: Delay }
+pub data Trigger<Kind: Owned> {
+  parent: Kind,
+  child: Kind,
+  strength: F64,
+  delay: Delay,
+  on_success_only: Bool = false,  // Otherwise a parent that fails sets it off too.
+}
 
 // What a child inherits.
 type Parent { id: Int, time: Duration, root: Int, generation: Int } where 0 <= generation <= id
@@ -32,18 +38,17 @@ const longest_stretch = 64.0
 internal type Children<Kind: Owned + Copy + Key> {
   internal readonly triggers: List<Trigger<Kind>>,
   triggers_by_parent: Map<Kind, List<Stretch>>,
+
+  // The same without those that need a success, if there are any, so a failure needn't skip them.
+  triggers_by_failed_parent: Map<Kind, List<Stretch>>?,
   rng: random.Rng,
   queue: Heap<Brood>,
 
   // Every event that has had its chance to provoke. Only the proofs keep this.
   internal readonly history: ProofOnly<List<Event<Kind>>> = proof_only([]),
 }
-  claim every kind, stretches in @triggers_by_parent {
-    every stretch in stretches {
-      stretch.trigger < @triggers.size and @triggers[stretch.trigger].parent == kind
-    }
-  }
-  claim lists_every_trigger(@triggers_by_parent, @triggers)
+  claim lists_triggers(@triggers_by_parent, @triggers, failed: false)
+  claim lists_triggers(@triggers_by_failed_parent else @triggers_by_parent, @triggers, failed: true)
   claim is_heap(@queue.items(), is_earlier)
   claim every brood in @queue.items() {
     brood.trigger < @triggers.size and brood.time < end_of_time
@@ -59,15 +64,33 @@ internal fn Children.new(
   claim result.parents_precede(0)
   claim identical(result.triggers, old triggers) and result.history.size == 0
 
+  triggers_by_parent = lay_out(triggers, failed: false)
+  triggers_by_failed_parent = if triggers.any(trigger => trigger.on_success_only) {
+    some(lay_out(triggers, failed: true))
+  } else {
+    none
+  }
+
+  Children { triggers, triggers_by_parent, triggers_by_failed_parent, rng, queue: Heap() }
+}
+
+// The stretches of the triggers that each kind sets off when it fails, or when it doesn't.
+fn lay_out<Kind: Owned + Copy + Key>(
+  triggers: [Trigger<Kind>],
+  failed: Bool,
+) -> Map<Kind, List<Stretch>> {
+  claim lists_triggers(result, triggers, failed)
+
   var triggers_by_parent = Map<Kind, List<Stretch>>()
   for index, trigger in triggers {
+    if failed and trigger.on_success_only { continue }
     edit stretches = triggers_by_parent.get_or_insert(trigger.parent, [])
     start = stretches.last()?.end else 0.0
     end = start + min(trigger.strength, longest_stretch)
     stretches.push(Stretch { trigger: index, start, end })
   }
 
-  Children { triggers, triggers_by_parent, rng, queue: Heap() }
+  triggers_by_parent
 }
 
 // The time of the next child, or the end of time if there's none to come.
@@ -83,7 +106,13 @@ internal fn Children.provoke(edit self, event: Event<Kind>) {
   claim identical(@triggers, old @triggers) and identical(@history, old @history + [event])
 
   @history = proof_only(@history + [event])
-  stretches = @triggers_by_parent.get(event.kind) else return
+  by_parent = if event.failed and @triggers_by_failed_parent is some(fewer) {
+    fewer
+  } else {
+    @triggers_by_parent
+  }
+
+  stretches = by_parent.get(event.kind) else return
   parent = Parent { id: event.id, time: event.time, root: event.root, generation: event.generation }
 
   // An exponential gap has no memory, so what overshoots one stretch is a fair draw for the next.
@@ -162,15 +191,27 @@ internal spec fn Children.parents_precede(self, id: Int) -> Bool {
   every brood in @queue.items() { brood.parent.id < id }
 }
 
-// Whether each trigger can be found by its parent's kind, so that `provoke` misses none.
-spec fn lists_every_trigger<Kind: Owned + Key>(
+// Whether each kind has just the triggers that it sets off, so that `provoke` misses none.
+spec fn lists_triggers<Kind: Owned + Key>(
   triggers_by_parent: Map<Kind, List<Stretch>>,
   triggers: [Trigger<Kind>],
+  failed: Bool,
 ) -> Bool {
-  every index, trigger in triggers {
-    triggers_by_parent.get(trigger.parent) is some(stretches)
-      and stretches.any(stretch => stretch.trigger == index)
-  }
+  (every kind, stretches in triggers_by_parent {
+    every stretch in stretches {
+      stretch.trigger < triggers.size and triggers[stretch.trigger].is_set_off_by(kind, failed)
+    }
+  })
+    and every index, trigger in triggers {
+      if trigger.is_set_off_by(trigger.parent, failed) {
+        triggers_by_parent.get(trigger.parent) is some(stretches)
+          and stretches.any(stretch => stretch.trigger == index)
+      }
+    }
+}
+
+spec fn Trigger.is_set_off_by<Kind: Owned + Key>(self, kind: Kind, failed: Bool) -> Bool {
+  @parent == kind and not (failed and @on_success_only)
 }
 
 // Whether this event could have this brood.
@@ -182,7 +223,7 @@ spec fn Brood.belongs_to<Kind: Owned + Key>(
   (@parent.id, @parent.time, @parent.root, @parent.generation)
       == (event.id, event.time, event.root, event.generation)
     and @trigger < triggers.size
-    and triggers[@trigger].parent == event.kind
+    and triggers[@trigger].is_set_off_by(event.kind, event.failed)
     and triggers[@trigger].delay.allows(@time - event.time)
 }
 
@@ -198,7 +239,7 @@ internal spec fn is_child_of<Kind: Owned + Key>(
     and child.root == parent.root
     and child.generation == parent.generation + 1
     and index < triggers.size
-    and triggers[index].parent == parent.kind
+    and triggers[index].is_set_off_by(parent.kind, parent.failed)
     and triggers[index].child == child.kind
     and triggers[index].delay.allows(child.time - parent.time)
 }

@@ -3,7 +3,7 @@ import arrivals { Batch, Chance, Delay, Model, Policy, Problem, Rate, Source, Tr
 import random
 
 import ./helpers { is_plausible }
-import ./service { Call, calls, outage, requests, run }
+import ./service { Call, calls, calls_on_success, outage, requests, run }
 
 fn failing(kind: Call, chance: Chance) -> Policy<Call> { Policy { kind, chance } }
 
@@ -59,6 +59,43 @@ test "a policy that never fails changes nothing, even in later runs from one gen
   for _ in 0..3 {
     expect with_policy.events(edit rng).list() == plain.events(edit other_rng).list()
   }
+}
+
+test "a failure sets off its triggers at full strength, but none that needs a success" {
+  triggers = [
+    calls_on_success(:request, :query, 2.0),
+    calls(:request, :query, 0.5),
+    calls_on_success(:request, :query, 0.3),
+    calls(:request, :query, 1.5),
+  ]
+
+  model = Model([requests(400.0, 10s)], triggers, [failing(:request, Chance.constant(0.5))])
+  all = run(model, seed: 6).list()
+  for failed in [false, true] {
+    parents = all.count(event => event.kind == :request and event.failed == failed)
+    for index, trigger in triggers {
+      mean = if failed and trigger.on_success_only { 0.0 } else { trigger.strength * F64(parents) }
+      children = all.count(event => {
+        event.cause is :provoked(parent, by) and by == index and all[parent].failed == failed
+      })
+
+      expect is_plausible(children, mean, variance: mean)
+    }
+  }
+}
+
+test "marking a trigger changes nothing if its parent never fails" {
+  echo = calls(:request, :request, 0.5)
+  marked = Model([requests(10.0, 10s)], [calls_on_success(:request, :query, 2.0), echo])
+  plain = Model(marked.sources, [calls(:request, :query, 2.0), echo])
+  expect run(marked, seed: 7).list() == run(plain, seed: 7).list()
+}
+
+// A run that did would use up the test's steps.
+test "a failure doesn't read through 100,000 triggers that need a success" {
+  triggers = List.filled(100_000, calls_on_success(:request, :query, 1.0))
+  model = Model([requests(1000.0, 100s)], triggers, [failing(:request, Chance.constant(1.0))])
+  expect is_plausible(run(model, seed: 8).count(), 100_000.0, variance: 100_000.0)
 }
 
 test "two policies for one kind are refused" {

@@ -18,4 +18,8 @@ pub fn calls(parent: Call, child: Call, strength: F64) -> Trigger<Call> {
   Trigger { parent, child, strength, delay: Delay.exactly(1s) }
 }
 
+pub fn calls_on_success(parent: Call, child: Call, strength: F64) -> Trigger<Call> {
+  Trigger { ..calls(parent, child, strength), on_success_only: true }
+}
+
 pub fn outage() -> Chance { Chance.once([:flat(0.0, 60s), :flat(1.0, 30s)]) }
