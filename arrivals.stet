@@ -38,7 +38,7 @@ pub type Trigger<Kind: Owned> = trigger.Trigger<Kind>
 // How likely an attempt is to fail, as a function of the time since the start.
 pub type Chance = chance.Chance
 
-// When the events of one kind fail.
+// When the events of one kind fail, and how they're retried.
 pub type Policy<Kind: Owned> = policy.Policy<Kind>
 
 // A whole description of traffic, from which any number of runs can be made.

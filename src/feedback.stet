@@ -5,9 +5,12 @@
 // when each kind can be given a positive weight such that any event outweighs its expected
 // children, since each generation then weighs less than the last. This module looks for such
 // weights, and weights.stet checks them.
+//
+// Retries run out, so an event and its retries count as one, with all of their children.
 
 import graph
 
+import ./policy { Policies }
 import ./trigger { Trigger }
 import ./weights { Rating, Weight, dies_out, find_overloaded }
 
@@ -28,10 +31,13 @@ type Matrix { size: Size, rows: List<List<F64>> }
 // Returns a group of kinds whose feedback would grow forever, if there is one, in the order that
 // the triggers first name them. Only a loop can grow, so each group of kinds that all lead to each
 // other is judged by itself.
-internal fn find_runaway<Kind: Owned + Copy + Key>(triggers: [Trigger<Kind>]) -> List<Kind>? {
-  claim if result is none { dies_out(triggers) }
+internal fn find_runaway<Kind: Owned + Copy + Key>(
+  triggers: [Trigger<Kind>],
+  policies: Policies<Kind>,
+) -> List<Kind>? {
+  claim if result is none { dies_out(triggers, policies.all) }
 
-  (kinds, links) = number_kinds(triggers)
+  (kinds, links) = number_kinds(triggers, policies)
   edges = links.filter(link => link.strength > 0.0).map(link => (link.parent, link.child))
   links_by_parent = links.group_by(link => link.parent)
 
@@ -47,18 +53,21 @@ internal fn find_runaway<Kind: Owned + Copy + Key>(triggers: [Trigger<Kind>]) ->
   }
 
   // Solving can go wrong by underflow, so its answer is only trusted once it has been checked.
-  overloaded = try find_overloaded(triggers, ratings)
+  overloaded = try find_overloaded(triggers, policies, ratings)
   group = groups.first_where(group => kinds_in(group, kinds).has(overloaded))
   kinds_in(group else panic("a kind is in no group"), kinds)
 }
 
 // Lists the kinds in the order that they're first named, and links them by their positions.
-fn number_kinds<Kind: Owned + Copy + Key>(triggers: [Trigger<Kind>]) -> (List<Kind>, List<Link>) {
+fn number_kinds<Kind: Owned + Copy + Key>(
+  triggers: [Trigger<Kind>],
+  policies: Policies<Kind>,
+) -> (List<Kind>, List<Link>) {
   var numbers = Map<Kind, Size>(), links = List<Link>()
   for trigger in triggers {
     parent = copy numbers.get_or_insert(trigger.parent, numbers.size)
     child = copy numbers.get_or_insert(trigger.child, numbers.size)
-    links.push(Link { parent, child, strength: trigger.strength })
+    links.push(Link { parent, child, strength: policies.strength_of(trigger) })
   }
 
   (numbers.keys(), links)

@@ -15,7 +15,7 @@ fn runaway_among(links: [Link]) -> List<Size>? {
     delay,
   })
 
-  find_runaway(triggers).map(kinds => kinds.sorted())
+  find_runaway(triggers, Policies<Size>.new([])).map(kinds => kinds.sorted())
 }
 
 fn runaway(triples: [(Size, Size, F64)]) -> List<Size>? { runaway_among(links_of(triples)) }

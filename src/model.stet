@@ -16,9 +16,10 @@ pub type Model<Kind: Owned + Copy + Key> {
   pub readonly policies: List<Policy<Kind>>,
 }
   claim every trigger in @triggers { trigger.strength.is_finite() and trigger.strength >= 0.0 }
-  claim dies_out(@triggers)
+  claim dies_out(@triggers, @policies)
 
-// Refuses feedback that would grow forever, which includes feedback that just breaks even.
+// Refuses feedback that would grow forever, which includes feedback that just breaks even. A
+// policy is judged as if its chance stayed at its greatest height.
 pub fn Model.new<Kind: Owned + Copy + Key + Shown>(
   take sources: List<Source<Kind>>,
   take triggers: List<Trigger<Kind>> = [],
@@ -40,7 +41,7 @@ pub fn Model.new<Kind: Owned + Copy + Key + Shown>(
     if by_kind.find(policy.kind) != index { fail :duplicate_policy("{policy.kind}") }
   }
 
-  if find_runaway(triggers) is some(kinds) { fail :runaway(kinds.map(kind => "{kind}")) }
+  if find_runaway(triggers, by_kind) is some(kinds) { fail :runaway(kinds.map(kind => "{kind}")) }
   Model { sources, triggers, policies }
 }
 

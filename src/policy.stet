@@ -1,9 +1,25 @@
-// When the events of a kind fail.
+// When the events of a kind fail, and how they're retried.
 
 import ./chance { Chance }
+import ./delay { Delay }
+import ./trigger { Trigger }
 
-// Each event of this kind fails with the chance at its own time.
-pub data Policy<Kind: Owned> { kind: Kind, chance: Chance }
+// Each event of this kind fails with the chance at its own time. If attempt k fails and there's a
+// k-th delay, one retry follows after that delay.
+pub data Policy<Kind: Owned> { kind: Kind, chance: Chance, delays: List<Delay> = [] }
+
+internal type MeanAttempts = F64 where it.is_finite() and it >= 1.0
+
+// How many attempts an event makes on average if the chance stays at its peak, p. With n delays,
+// that's 1 + p + … + pⁿ.
+internal fn Policy.worst_attempts(self) -> MeanAttempts {
+  (peak, retries) = (@chance.peak, F64(@delays.size))
+  if peak == 1.0 or @delays.is_empty() { return 1.0 + retries }
+
+  // Adding up the terms would lose a little to rounding with each, and this form doesn't.
+  sum = 1.0 - peak * (retries * peak.ln()).expm1() / (1.0 - peak)
+  MeanAttempts.of(sum) else panic("a policy's mean attempts are out of range")
+}
 
 // A model's policies, which can be looked up by kind.
 internal type Policies<Kind: Owned + Copy + Key> {
@@ -22,3 +38,29 @@ internal fn Policies.new(take all: List<Policy<Kind>>) -> Policies<Kind> {
 
 // The index of the first policy for this kind.
 internal fn Policies.find(self, kind: Kind) -> Size? { @indexes.get(kind) }
+
+// What a trigger counts for in a loop: the most children that it gives an event and all its
+// retries, on average. At most one of those attempts succeeds.
+internal fn Policies.strength_of(self, trigger: Trigger<Kind>) -> F64 {
+  claim identical(result, counted_strength(trigger, @all))
+
+  if trigger.on_success_only { return trigger.strength }
+  policy = @find(trigger.parent) else return trigger.strength
+  trigger.strength * @all[policy].worst_attempts()
+}
+
+// The same for the claims, from the user's own list.
+internal spec fn counted_strength<Kind: Owned + Key>(
+  trigger: Trigger<Kind>,
+  policies: [Policy<Kind>],
+) -> F64 {
+  if policy_index(trigger.parent, policies) is some(index) and not trigger.on_success_only {
+    trigger.strength * policies[index].worst_attempts()
+  } else {
+    trigger.strength
+  }
+}
+
+internal spec fn policy_index<Kind: Owned + Key>(kind: Kind, policies: [Policy<Kind>]) -> Int? {
+  policies.find_where(policy => policy.kind == kind)
+}

@@ -89,9 +89,9 @@ pub fn first_events_from_pieces(
 
 // No model has a group of kinds that keeps itself going, such as retries that each provoke a retry.
 pub proof fn no_model_sustains_itself(model: Model<Int>, group: [Int]) {
-  claim not sustains_itself(group, model.triggers)
+  claim not sustains_itself(group, model.triggers, model.policies)
 
-  no_group_survives(group, model.triggers)
+  no_group_survives(group, model.triggers, model.policies)
 }
 
 // Reading several windows, of which none ends later than the last, gives exactly the same events as

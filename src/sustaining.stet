@@ -1,33 +1,52 @@
 // The harm that refusing feedback must prevent, in words that don't mention weights: a group of
 // kinds that keeps itself going. This file is only here for its proofs.
 
+import ./policy { Policy, counted_strength }
 import ./trigger { Trigger }
 import ./weights { Rating, Weight, add_to_load, dies_out, load_on, never_climbs, shrinks_under }
 
 // Whether an event of any kind in this group provokes, on average, at least one more in the group.
-internal spec fn sustains_itself(group: [Int], triggers: [Trigger<Int>]) -> Bool {
-  group.size > 0 and every kind in group { children_within(group, kind, triggers) >= 1.0 }
+internal spec fn sustains_itself(
+  group: [Int],
+  triggers: [Trigger<Int>],
+  policies: [Policy<Int>],
+) -> Bool {
+  group.size > 0 and every kind in group { children_within(group, kind, triggers, policies) >= 1.0 }
 }
 
-// How many events in the group one of this kind provokes on average.
-spec fn children_within(group: [Int], kind: Int, triggers: [Trigger<Int>]) -> F64 {
+// How many events in the group one of this kind provokes on average, with its retries at their
+// worst.
+spec fn children_within(
+  group: [Int],
+  kind: Int,
+  triggers: [Trigger<Int>],
+  policies: [Policy<Int>],
+) -> F64 {
   last = triggers.last() else return 0.0
-  earlier = children_within(group, kind, triggers[..triggers.size - 1])
-  if last.parent == kind and group.has(last.child) { earlier + last.strength } else { earlier }
+  earlier = children_within(group, kind, triggers[..triggers.size - 1], policies)
+  if last.parent == kind and group.has(last.child) {
+    earlier + counted_strength(last, policies)
+  } else {
+    earlier
+  }
 }
 
 // Take the lightest kind on the group's lowest level. Its children in the group are on that level
 // too, and no lighter, so it could only outweigh them by provoking less than one.
-internal proof fn no_group_survives(group: [Int], triggers: [Trigger<Int>]) {
-  require have_valid_strengths(triggers), dies_out(triggers)
+internal proof fn no_group_survives(
+  group: [Int],
+  triggers: [Trigger<Int>],
+  policies: [Policy<Int>],
+) {
+  require have_valid_strengths(triggers), dies_out(triggers, policies)
 
-  claim not sustains_itself(group, triggers)
+  claim not sustains_itself(group, triggers, policies)
 
   if group.size == 0 { return }
   prove every ratings: Map<Int, Rating> {
-    if shrinks_under(triggers, ratings) { not sustains_itself(group, triggers) }
+    if shrinks_under(triggers, policies, ratings) { not sustains_itself(group, triggers, policies) }
   } by {
-    load_covers_children(group, lowest(group, ratings), triggers, ratings)
+    load_covers_children(group, lowest(group, ratings), triggers, policies, ratings)
   }
 }
 
@@ -58,22 +77,25 @@ proof fn load_covers_children(
   group: [Int],
   kind: Int,
   triggers: [Trigger<Int>],
+  policies: [Policy<Int>],
   ratings: Map<Int, Rating>,
 ) {
   require have_valid_strengths(triggers)
   require every trigger in triggers { never_climbs(trigger, ratings) }
   require every other in group { is_no_higher(kind, other, ratings) }
 
-  claim 0.0 <= children_within(group, kind, triggers) <= load_on(kind, triggers, ratings)
+  claim 0.0
+    <= children_within(group, kind, triggers, policies)
+    <= load_on(kind, triggers, policies, ratings)
 
   last = triggers.last() else return
   earlier = triggers[..triggers.size - 1]
-  load_covers_children(group, kind, earlier, ratings)
+  load_covers_children(group, kind, earlier, policies, ratings)
   if ratings.get(kind) is some(parent) and ratings.get(last.child) is some(child) {
     add_heavier_children(
-      children_within(group, kind, earlier),
-      load_on(kind, earlier, ratings),
-      last.strength,
+      children_within(group, kind, earlier, policies),
+      load_on(kind, earlier, policies, ratings),
+      counted_strength(last, policies),
       child.weight,
       parent.weight,
     )

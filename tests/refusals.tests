@@ -1,5 +1,5 @@
 // Which feedback is refused, tried on the Model that a user builds.
-import arrivals { Delay, Model, Rate, Source, Trigger }
+import arrivals { Chance, Delay, Model, Policy, Rate, Source, Trigger }
 import random
 
 import ./helpers { Kind }
@@ -87,6 +87,30 @@ test "a model is refused just when it would grow, and the kinds that it names wo
       expect model_of(strengths) fails :runaway(kinds)
         and not dies_out(links.filter(link => kinds.has(link.0.name) and kinds.has(link.1.name)))
     }
+  }
+}
+
+// With a chance of 1, each attempt is made, so the counted strengths are still in tenths.
+test "a model with policies is refused just when it would grow in an endless outage" (seed: Int) {
+  var rng = random.new(seed)
+  (chance, delay) = (Chance.constant(1.0), Delay.exactly(1s))
+  policies = rng.sample(Kind.all, rng.below(4))
+    .map(kind => Policy { kind, chance, delays: List.filled(rng.below(4), delay) })
+
+  var triggers = List<Trigger<Kind>>(), links = List<(Kind, Kind, Int)>()
+  for _ in 0..rng.below(9) {
+    (parent, child, tenths) = (Kind.all[rng.below(3)], Kind.all[rng.below(3)], rng.below(6))
+    on_success_only = rng.chance(0.3)
+    triggers.push(Trigger { parent, child, strength: F64(tenths) / 10.0, delay, on_success_only })
+    retries = policies.first_where(policy => policy.kind == parent)?.delays.size else 0
+    links.push((parent, child, if on_success_only { tenths } else { tenths * (1 + retries) }))
+  }
+
+  if dies_out(links) {
+    expect Model([], triggers, policies) succeeds
+  } else {
+    expect Model([], triggers, policies) fails :runaway(kinds)
+      and not dies_out(links.filter(link => kinds.has(link.0.name) and kinds.has(link.1.name)))
   }
 }
 

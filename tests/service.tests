@@ -1,6 +1,6 @@
 // What the tests of policies share: a service whose requests make queries.
 
-import arrivals { Chance, Delay, Events, Model, Rate, Source, Trigger }
+import arrivals { Chance, Delay, Events, Model, Policy, Rate, Source, Trigger }
 import random
 
 pub type Call = request | query
@@ -23,3 +23,14 @@ pub fn calls_on_success(parent: Call, child: Call, strength: F64) -> Trigger<Cal
 }
 
 pub fn outage() -> Chance { Chance.once([:flat(0.0, 60s), :flat(1.0, 30s)]) }
+
+// Requests are retried after 1s, 2s and 4s.
+pub fn backoff(chance: Chance) -> Policy<Call> {
+  Policy { kind: :request, chance, delays: [1s, 2s, 4s].map(wait => Delay.exactly(wait)) }
+}
+
+// Everything fails. A request is retried three times, and a query twice.
+pub fn both_layers_down() -> List<Policy<Call>> {
+  down = Chance.constant(1.0)
+  [backoff(down), Policy { kind: :query, chance: down, delays: List.filled(2, Delay.exactly(1s)) }]
+}
