@@ -1,7 +1,11 @@
 // What a run yields.
 
-// A parent is an event's id. A source or a trigger is an index in the model's list of them.
-pub type Cause = spontaneous(source: Size) | provoked(parent: Int, trigger: Size)
+// A parent is an event's id. A source, a trigger or a policy is an index in the model's list of
+// them.
+pub type Cause =
+  | spontaneous(source: Size)
+  | provoked(parent: Int, trigger: Size)
+  | retry(parent: Int, policy: Size)
 
 pub data Event<Kind: Owned> {
   id: Int,         // Events are numbered from 0, in the order that they come out.
@@ -10,17 +14,18 @@ pub data Event<Kind: Owned> {
   cause: Cause,
   root: Int,  // The id of the spontaneous event that started its burst, which may be its own.
   generation: Int,  // How many ancestors it has.
+  attempt: Int = 1,  // It's 1, unless it's a retry, which has one more than its parent.
   failed: Bool = false,  // Only a kind that has a policy can fail.
 }
 
-// The id of the event that provoked this one, or none if it's spontaneous.
+// The id of the event that provoked this one or that it retries, or none if it's spontaneous.
 pub fn Event.parent(self) -> Int? {
   // The laws about children would say nothing of one for which this was none.
   claim (result is none) == (@cause is :spontaneous(_))
 
   match @cause {
     :spontaneous(_) => none
-    :provoked(parent, _) => parent
+    :provoked(parent, _) | :retry(parent, _) => parent
   }
 }
 
@@ -29,6 +34,6 @@ pub fn Event.parent(self) -> Int? {
 internal spec fn Event.place(self) -> (Duration, Int, Int) {
   match @cause {
     :spontaneous(source) => (@time, 0, source)
-    :provoked(parent, _) => (@time, 1, parent)
+    :provoked(parent, _) | :retry(parent, _) => (@time, 1, parent)
   }
 }

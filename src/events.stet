@@ -36,10 +36,10 @@ internal fn Events.new(
 
 // The time of the next event, or none if there will be no more.
 pub fn Events.next_time(self) -> Duration? {
-  // A run never ends while an arrival or a child is waiting.
-  claim (result is none) == (@arrivals.is_empty() and @children.is_empty())
+  // A run never ends while an arrival, a child or a retry is waiting.
+  claim (result is none) == (@arrivals.is_empty() and @children.is_empty() and @attempts.is_empty())
 
-  time = min(@arrivals.next_time(), @children.next_time())
+  time = min(@arrivals.next_time(), min(@children.next_time(), @attempts.next_time()))
   if time < end_of_time { time } else { none }
 }
 
@@ -74,12 +74,14 @@ pub Events<Kind: Owned + Copy + Key> is Iterator {
     time = try @next_time()
     var event = if @arrivals.next_time() == time {
       @arrivals.pop(@next_id)
-    } else {
+    } else if @children.next_place() <= @attempts.next_place() {
       @children.pop(@next_id)
+    } else {
+      @attempts.pop(@next_id)
     }
 
     @next_id += 1
-    event.failed = @attempts.draw_failure(event)
+    @attempts.decide(edit event)
     @children.provoke(event)
     event
   }
@@ -143,7 +145,7 @@ internal spec fn has_possible_cause<Kind: Owned>(
 ) -> Bool {
   match event.cause {
     :spontaneous(source) => can_arrive(sources, source, event.time)
-    :provoked(parent, _) => 0 <= parent < event.id
+    :provoked(parent, _) | :retry(parent, _) => 0 <= parent < event.id
   }
 }
 
@@ -161,6 +163,7 @@ internal spec fn has_true_story<Kind: Owned + Key>(
       and event.root == event.id
       and event.generation == 0
     :provoked(_, _) => any parent in earlier { is_child_of(event, parent, triggers) }
+    :retry(id, _) => any parent in earlier { parent.id == id }
   }
 }
 

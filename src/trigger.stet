@@ -96,6 +96,11 @@ fn lay_out<Kind: Owned + Copy + Key>(
 // The time of the next child, or the end of time if there's none to come.
 internal fn Children.next_time(self) -> Duration { @queue.peek()?.time else end_of_time }
 
+// The next child's place in the run's order.
+internal fn Children.next_place(self) -> (Duration, Int, Int) {
+  (@next_time(), 1, @queue.peek()?.parent.id else 0)
+}
+
 // Schedules the first child of each of an event's broods.
 internal fn Children.provoke(edit self, event: Event<Kind>) {
   proved require 0 <= event.generation <= event.id
@@ -180,11 +185,6 @@ fn is_earlier(a: Brood, b: Brood) -> Bool {
 }
 
 internal spec fn Children.is_empty(self) -> Bool { @queue.items().is_empty() }
-
-// The next child's place in the run's order.
-internal spec fn Children.next_place(self) -> (Duration, Int, Int) {
-  (@next_time(), 1, @queue.peek()?.parent.id else 0)
-}
 
 // Whether every child that's to come has a parent whose id is below this one.
 internal spec fn Children.parents_precede(self, id: Int) -> Bool {

@@ -1,5 +1,5 @@
 // The rules that every run must keep, tried on random models.
-import arrivals { Batch, Delay, Event, Model, Piece, Rate, Source, Trigger }
+import arrivals { Batch, Chance, Delay, Event, Model, Piece, Policy, Rate, Source, Trigger }
 import random
 
 import ./helpers { Kind, run }
@@ -18,6 +18,21 @@ fn random_pieces(edit rng: random.Rng, unit: Duration) -> List<Piece> {
   )
 }
 
+fn random_chances(edit rng: random.Rng, unit: Duration) -> List<Piece> {
+  List.filled_by(rng.below(4), _ => {
+    Piece.slope(F64(rng.below(3)) / 2.0, F64(rng.below(3)) / 2.0, unit * rng.between(2, 5))
+  })
+}
+
+// The retry of attempt k waits from k - 1 to k units.
+fn random_policy(edit rng: random.Rng, kind: Kind, unit: Duration) -> Policy<Kind> {
+  Policy {
+    kind,
+    chance: Chance(random_chances(edit rng, unit), random_chances(edit rng, unit)),
+    delays: List.filled_by(rng.below(4), i => Delay.between(unit * i, unit * (i + 1))),
+  }
+}
+
 // With a unit of 1us, ties and the edges of pieces come up all the time.
 fn random_model(edit rng: random.Rng, unit: Duration) -> Model<Kind> {
   sources = List.filled_by(rng.between(1, 3), _ => Source {
@@ -26,12 +41,16 @@ fn random_model(edit rng: random.Rng, unit: Duration) -> Model<Kind> {
     batch: Batch.between(1, rng.between(1, 3)),
   })
 
-  // The strengths add up to less than 1, so the model is never refused.
+  policies = rng.sample(Kind.all, rng.below(4)).map(kind => random_policy(edit rng, kind, unit))
+  most_attempts = 1 + (policies.map(policy => policy.delays.size).max() else 0)
+
+  // The strengths add up to less than 1, even with retries, so the model is never refused.
   count = rng.below(5)
   triggers = List.filled_by(count, _ => Trigger {
     parent: random_kind(edit rng),
     child: random_kind(edit rng),
-    strength: 0.9 / F64(count),
+    strength: 0.9 / F64(count * most_attempts),
+    on_success_only: rng.chance(0.3),
     delay: if rng.chance(0.5) {
       Delay.exponential(unit)
     } else {
@@ -39,7 +58,7 @@ fn random_model(edit rng: random.Rng, unit: Duration) -> Model<Kind> {
     },
   })
 
-  Model(sources, triggers)
+  Model(sources, triggers, policies)
 }
 
 fn expect_true_story(model: Model<Kind>, all: [Event<Kind>], event: Event<Kind>) {
@@ -49,12 +68,21 @@ fn expect_true_story(model: Model<Kind>, all: [Event<Kind>], event: Event<Kind>)
       expect source.rate.at(event.time) > 0.0
       expect source.rate.expected(event.time, event.time + 1us) > 0.0
       expect (event.kind, event.root, event.generation) == (source.kind, event.id, 0)
+      expect event.attempt == 1
     }
     :provoked(id, index) => {
       (parent, trigger) = (all[id], model.triggers[index])
       expect parent.id < event.id and parent.time <= event.time
       expect (parent.kind, event.kind) == (trigger.parent, trigger.child)
       expect (event.root, event.generation) == (parent.root, parent.generation + 1)
+      expect event.attempt == 1 and not (parent.failed and trigger.on_success_only)
+    }
+    :retry(id, index) => {
+      parent = all[id]
+      expect parent.id < event.id and parent.time <= event.time
+      expect parent.kind == event.kind and model.policies[index].kind == event.kind
+      expect (event.root, event.generation) == (parent.root, parent.generation + 1)
+      expect event.attempt == parent.attempt + 1
     }
   }
 }
@@ -63,7 +91,7 @@ fn expect_true_story(model: Model<Kind>, all: [Event<Kind>], event: Event<Kind>)
 fn place_in_order(event: Event<Kind>) -> (Duration, Int, Int) {
   match event.cause {
     :spontaneous(source) => (event.time, 0, source)
-    :provoked(parent, _) => (event.time, 1, parent)
+    :provoked(parent, _) | :retry(parent, _) => (event.time, 1, parent)
   }
 }
 
@@ -78,6 +106,27 @@ test "events are in order, and each has a possible cause" (seed: Int) {
   for index, event in all {
     expect event.id == index
     expect_true_story(model, all, event)
+  }
+}
+
+test "just the failures that have retries left are retried, once, and in time" (seed: Int) {
+  var rng = random.new(seed)
+  unit = each(1us, 1s, 1_000_000h)
+  model = random_model(edit rng, unit)
+  var events = run(model, seed)
+  all = events.until(unit * 40)
+  retries = all.filter(event => event.cause is :retry(_, _)).group_by(event => event.parent())
+  for event in all {
+    policy = model.policies.first_where(policy => policy.kind == event.kind)
+    chance = policy?.chance.at(event.time) else 0.0
+    expect if event.failed { chance > 0.0 } else { chance < 1.0 }
+
+    waits = (retries.get(some(event.id)) else []).map(retry => retry.time - event.time)
+    if not event.failed or event.attempt > (policy?.delays.size else 0) {
+      expect waits.is_empty()
+    } else if event.time + unit * event.attempt < unit * 40 {
+      expect waits is [wait] and unit * (event.attempt - 1) <= wait <= unit * event.attempt
+    }
   }
 }
 
