@@ -1,5 +1,5 @@
 // Runs large models, checks their totals and says how long each took.
-import arrivals { Delay, Model, Piece, Rate, Source, Trigger }
+import arrivals { Chance, Delay, Model, Piece, Policy, Rate, Source, Trigger }
 import random
 
 // Reads a window an event at a time, and compares its spontaneous events with the expected number.
@@ -39,6 +39,15 @@ fn many_sources() -> Model<Int> {
 fn long_pileups() -> Model<Int> {
   echo = Trigger { parent: 0, child: 0, strength: 0.9, delay: Delay.exponential(10s) }
   Model([Source { kind: 0, rate: Rate.constant(10_000.0) }], [echo])
+}
+
+// The kinds share 100,000 requests a second. Each has its own policy, and all go down together.
+fn outage(kinds: Int) -> Model<Int> {
+  rate = Rate.constant(100_000.0 / F64(kinds))
+  chance = Chance.once([:flat(0.0, 2s), :flat(1.0, 10s)])
+  delays = [1s, 2s, 4s].map(wait => Delay.between(wait / 2, wait))
+  sources = List.filled_by(kinds, kind => Source { kind, rate })
+  Model(sources, [], List.filled_by(kinds, kind => Policy { kind, chance, delays }))
 }
 
 // Each kind provokes the next `reach` kinds, around a ring.
@@ -83,6 +92,8 @@ fn main() {
   read("86,400 pieces", 240h, () => piece_for_each_second())
   read("100,000 sources", 20s, () => many_sources())
   read("long pileups", 100s, () => long_pileups())
+  read("an outage", 20s, () => outage(kinds: 1))
+  read("an outage of 100,000 kinds", 20s, () => outage(kinds: 100_000))
   read("a ring of 3,000 kinds", 100s, () => ring(3000, reach: 1))
   read("1,000 kinds that all provoke each other", 100s, () => ring(1000, reach: 1000))
   read_whole_pileup(roots: 1_000_000.0, strength: 0.5, min_depth: 15)
