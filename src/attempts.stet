@@ -2,23 +2,37 @@
 
 import random
 
+import ./delay { Delay }
 import ./event { Event }
-import ./policy { Policies, Policy }
+import ./policy { Policies, Policy, policy_index }
 import ./span { end_of_time }
 
 // A retry that's due. Its parent is the attempt that failed.
 type Retry { time: Duration, parent: Int, policy: Size, root: Int, generation: Int, attempt: Int }
+  where 0 <= generation - 1 <= parent and attempt >= 2
 
 internal type Attempts<Kind: Owned + Copy + Key> {
   internal readonly policies: Policies<Kind>,
   rng: random.Rng,
   queue: Heap<Retry>,
+
+  // Every event that has been decided. Only the proofs keep this.
+  internal readonly history: ProofOnly<List<Event<Kind>>> = proof_only([]),
 }
+  claim is_heap(@queue.items(), is_earlier)
+  claim every retry in @queue.items() {
+    retry.policy < @policies.all.size and retry.time < end_of_time and retry.parent < @history.size
+  }
+  claim every retry in @queue.items() {
+    @history.get(retry.parent) is some(parent) and retry.belongs_to(parent, @policies.all)
+  }
 
 internal fn Attempts.new(
   take policies: List<Policy<Kind>>,
   take rng: random.Rng,
 ) -> Attempts<Kind> {
+  claim identical(result.policies.all, old policies) and result.history.size == 0
+
   Attempts { policies: Policies(policies), rng, queue: Heap() }
 }
 
@@ -32,19 +46,28 @@ internal fn Attempts.next_place(self) -> (Duration, Int, Int) {
 
 // Decides whether an event fails, and if so, schedules any retry that it has left.
 internal fn Attempts.decide(edit self, edit event: Event<Kind>) {
-  index = @policies.find(event.kind) else return
-  policy = @policies.all[index]
-  event.failed = @rng.chance(policy.chance.at(event.time))
+  proved require event.id == @history.size and 0 <= event.generation <= event.id
+  proved require event.id < Int.max_value() and event.attempt >= 1
+
+  claim identical(event, Event { ..old event, failed: event.failed })
+  claim @next_time() >= min((old self).next_time(), event.time)
+  claim @next_place() >= (old self).next_place() or @next_place() >= (event.time, 1, event.id)
+  claim identical(@policies, old @policies) and identical(@history, old @history + [event])
+
+  found = @policies.find(event.kind)
+  event.failed = found is some(at) and @rng.chance(@policies.all[at].chance.at(event.time))
+  @history = proof_only(@history + [event])
   if not event.failed { return }
 
-  delay = policy.delays.get(event.attempt - 1) else return
+  policy = found else never
+  delay = @policies.all[policy].delays.get(event.attempt - 1) else return
   time = event.time + (delay.quantile(@rng.float()) else return)
   if time >= end_of_time { return }
 
   retry = Retry {
     time,
     parent: event.id,
-    policy: index,
+    policy,
     root: event.root,
     generation: event.generation + 1,
     attempt: event.attempt + 1,
@@ -56,6 +79,15 @@ internal fn Attempts.decide(edit self, edit event: Event<Kind>) {
 // Uses up the next retry, and returns it with this id.
 internal fn Attempts.pop(edit self, id: Int) -> Event<Kind> {
   require @next_time() < end_of_time
+  proved require id == @history.size
+
+  claim result.id == id and result.time == (old self).next_time()
+  claim result.cause is :retry(parent, _) and 0 <= parent < id
+  claim 0 <= result.generation <= id and result.attempt >= 2
+  claim @next_time() >= result.time
+  claim result.place() == (old self).next_place() and @next_place() >= result.place()
+  claim any parent in @history { is_retry_of(result, parent, @policies.all) }
+  claim identical(@policies, old @policies) and identical(@history, old @history)
 
   Retry { time, parent, policy, root, generation, attempt } = @queue.pop(is_earlier) else never
   kind = @policies.all[policy].kind
@@ -65,3 +97,44 @@ internal fn Attempts.pop(edit self, id: Int) -> Event<Kind> {
 fn is_earlier(a: Retry, b: Retry) -> Bool { (a.time, a.parent) < (b.time, b.parent) }
 
 internal spec fn Attempts.is_empty(self) -> Bool { @queue.items().is_empty() }
+
+// Whether this event could have this retry.
+spec fn Retry.belongs_to<Kind: Owned + Key>(
+  self,
+  event: Event<Kind>,
+  policies: [Policy<Kind>],
+) -> Bool {
+  (@parent, @root) == (event.id, event.root)
+    and @generation == event.generation + 1
+    and @attempt == event.attempt + 1
+    and policy_index(event.kind, policies) == @policy
+    and retry_delay(event, policies) is some(delay)
+    and delay.allows(@time - event.time)
+}
+
+// The delay before this event's retry, or none if it didn't fail or has no retries left.
+internal spec fn retry_delay<Kind: Owned + Key>(
+  event: Event<Kind>,
+  policies: [Policy<Kind>],
+) -> Delay? {
+  if not event.failed { return none }
+  policies[try policy_index(event.kind, policies)].delays.get(event.attempt - 1)
+}
+
+// Whether a retry names this parent and its kind's policy, continues its burst as its next attempt,
+// and comes within the bounds of the delay that it was owed.
+internal spec fn is_retry_of<Kind: Owned + Key>(
+  retry: Event<Kind>,
+  parent: Event<Kind>,
+  policies: [Policy<Kind>],
+) -> Bool {
+  retry.cause is :retry(id, index)
+    and id == parent.id
+    and policy_index(parent.kind, policies) == index
+    and retry.kind == parent.kind
+    and retry.root == parent.root
+    and retry.generation == parent.generation + 1
+    and retry.attempt == parent.attempt + 1
+    and retry_delay(parent, policies) is some(delay)
+    and delay.allows(retry.time - parent.time)
+}

@@ -2,7 +2,7 @@
 
 import random
 
-import ./attempts { Attempts }
+import ./attempts { Attempts, is_retry_of }
 import ./event { Event }
 import ./policy { Policy }
 import ./source { Arrivals, Source, can_arrive }
@@ -17,6 +17,7 @@ pub type Events<Kind: Owned + Copy + Key> {
   next_id: Int,
 }
   claim @next_id >= 0 and @children.parents_precede(@next_id)
+  claim @attempts.history.size == @next_id and identical(@attempts.history, @children.history)
 
 internal fn Events.new(
   take sources: List<Source<Kind>>,
@@ -24,7 +25,7 @@ internal fn Events.new(
   take policies: List<Policy<Kind>>,
   edit rng: random.Rng,
 ) -> Events<Kind> {
-  claim result.has_read(old sources, old triggers, [])
+  claim result.has_read(old sources, old triggers, old policies, [])
 
   // The children's seed is taken first, so that it doesn't depend on the number of sources.
   // Attempts use another stream of it, since taking one more number would change every later seed.
@@ -49,6 +50,7 @@ pub Events<Kind: Owned + Copy + Key> is Iterator {
     claim result?.time == (old self).next_time()
     claim identical(@arrivals.sources, old @arrivals.sources)
     claim identical(@children.triggers, old @children.triggers)
+    claim identical(@attempts.policies, old @attempts.policies)
     claim if result is some(event) {
       event.id == old @next_id
         and @next_id == event.id + 1
@@ -60,14 +62,20 @@ pub Events<Kind: Owned + Copy + Key> is Iterator {
 
     // Each event follows from the model and the earlier events, and then gets to provoke others.
     claim if result is some(event) {
-      has_true_story(@arrivals.sources, @children.triggers, old @children.history, event)
-        and identical(@children.history, old @children.history + [event])
+      has_true_story(
+        @arrivals.sources,
+        @children.triggers,
+        @attempts.policies.all,
+        old @children.history,
+        event,
+      ) and identical(@children.history, old @children.history + [event])
     }
 
     // Each event is the first in order of all that were waiting, and puts nothing ahead of itself.
     claim if result is some(event) {
       (event.place() == (old @arrivals).next_place()
-          or event.place() == (old @children).next_place())
+          or event.place() == (old @children).next_place()
+          or event.place() == (old @attempts).next_place())
         and @has_none_ahead_of(event)
     }
 
@@ -114,16 +122,18 @@ pub fn Events.until(edit self, end: Duration) -> List<Event<Kind>> {
 
 // The claims are written in these terms.
 
-// Whether this is a run of these sources and triggers, that has given these events, and has nothing
+// Whether this is a run of these lists, that has given these events, and has nothing
 // left that's earlier than any of them.
 internal spec fn Events.has_read(
   self,
   sources: [Source<Kind>],
   triggers: [Trigger<Kind>],
+  policies: [Policy<Kind>],
   seen: [Event<Kind>],
 ) -> Bool {
   identical(@arrivals.sources, sources)
     and identical(@children.triggers, triggers)
+    and identical(@attempts.policies.all, policies)
     and identical(@children.history, seen)
     and @next_id == seen.size
     and every event in seen { @has_none_before(event.time) and @has_none_ahead_of(event) }
@@ -134,7 +144,9 @@ internal spec fn Events.has_none_before(self, end: Duration) -> Bool {
 }
 
 internal spec fn Events.has_none_ahead_of(self, event: Event<Kind>) -> Bool {
-  event.place() <= @arrivals.next_place() and event.place() <= @children.next_place()
+  event.place() <= @arrivals.next_place()
+    and event.place() <= @children.next_place()
+    and event.place() <= @attempts.next_place()
 }
 
 // A spontaneous event's source has a rate above zero at its time, and a child's parent has a lower
@@ -154,6 +166,7 @@ internal spec fn has_possible_cause<Kind: Owned>(
 internal spec fn has_true_story<Kind: Owned + Key>(
   sources: [Source<Kind>],
   triggers: [Trigger<Kind>],
+  policies: [Policy<Kind>],
   earlier: [Event<Kind>],
   event: Event<Kind>,
 ) -> Bool {
@@ -162,8 +175,9 @@ internal spec fn has_true_story<Kind: Owned + Key>(
       and event.kind == sources[source].kind
       and event.root == event.id
       and event.generation == 0
+      and event.attempt == 1
     :provoked(_, _) => any parent in earlier { is_child_of(event, parent, triggers) }
-    :retry(id, _) => any parent in earlier { parent.id == id }
+    :retry(_, _) => any parent in earlier { is_retry_of(event, parent, policies) }
   }
 }
 

@@ -18,7 +18,7 @@ import ./weights { Rating, Weight, dies_out, find_overloaded }
 // are meant to add up to 1, but as floats they fall just short.
 const margin = 1e-9
 
-// Kinds are numbered from 0, and a strength is finite and not negative.
+// Kinds are numbered from 0, and a strength isn't negative. Retries can make it overflow.
 type Link { parent: Size, child: Size, strength: F64 }
 
 // Kinds that all lead to each other, numbered afresh, and the links between them.

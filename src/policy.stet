@@ -11,14 +11,14 @@ pub data Policy<Kind: Owned> { kind: Kind, chance: Chance, delays: List<Delay> =
 internal type MeanAttempts = F64 where it.is_finite() and it >= 1.0
 
 // How many attempts an event makes on average if the chance stays at its peak, p. With n delays,
-// that's 1 + p + … + pⁿ.
-internal fn Policy.worst_attempts(self) -> MeanAttempts {
+// that's 1 + p + … + pⁿ. It's never none, but the prover can't tell that of a logarithm.
+internal fn Policy.worst_attempts(self) -> MeanAttempts? {
   (peak, retries) = (@chance.peak, F64(@delays.size))
-  if peak == 1.0 or @delays.is_empty() { return 1.0 + retries }
+  if peak == 1.0 or @delays.is_empty() { return MeanAttempts.of(1.0 + retries) }
 
   // Adding up the terms would lose a little to rounding with each, and this form doesn't.
   sum = 1.0 - peak * (retries * peak.ln()).expm1() / (1.0 - peak)
-  MeanAttempts.of(sum) else panic("a policy's mean attempts are out of range")
+  MeanAttempts.of(sum)
 }
 
 // A model's policies, which can be looked up by kind.
@@ -26,10 +26,15 @@ internal type Policies<Kind: Owned + Copy + Key> {
   internal readonly all: List<Policy<Kind>>,
   indexes: Map<Kind, Size>,
 }
+  claim every kind: Kind { @indexes.get(kind) == policy_index(kind, @all) }
 
 internal fn Policies.new(take all: List<Policy<Kind>>) -> Policies<Kind> {
+  claim identical(result.all, old all)
+
   var indexes = Map<Kind, Size>()
   for index, policy in all {
+    invariant every kind: Kind { indexes.get(kind) == policy_index(kind, all[..index]) }
+
     if not indexes.has(policy.kind) { indexes[policy.kind] = index }
   }
 
@@ -37,7 +42,11 @@ internal fn Policies.new(take all: List<Policy<Kind>>) -> Policies<Kind> {
 }
 
 // The index of the first policy for this kind.
-internal fn Policies.find(self, kind: Kind) -> Size? { @indexes.get(kind) }
+internal fn Policies.find(self, kind: Kind) -> Size? {
+  claim result == policy_index(kind, @all)
+
+  @indexes.get(kind)
+}
 
 // What a trigger counts for in a loop: the most children that it gives an event and all its
 // retries, on average. At most one of those attempts succeeds.
@@ -46,7 +55,8 @@ internal fn Policies.strength_of(self, trigger: Trigger<Kind>) -> F64 {
 
   if trigger.on_success_only { return trigger.strength }
   policy = @find(trigger.parent) else return trigger.strength
-  trigger.strength * @all[policy].worst_attempts()
+  attempts = @all[policy].worst_attempts() else panic("a policy's mean attempts are out of range")
+  trigger.strength * attempts
 }
 
 // The same for the claims, from the user's own list.
@@ -55,7 +65,7 @@ internal spec fn counted_strength<Kind: Owned + Key>(
   policies: [Policy<Kind>],
 ) -> F64 {
   if policy_index(trigger.parent, policies) is some(index) and not trigger.on_success_only {
-    trigger.strength * policies[index].worst_attempts()
+    trigger.strength * (policies[index].worst_attempts() else F64.max_value())
   } else {
     trigger.strength
   }

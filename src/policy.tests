@@ -1,6 +1,7 @@
 fn worst_attempts(chance: F64, retries: Size) -> F64 {
   delays = List.filled(retries, Delay.exactly(1s))
   Policy { kind: 0, chance: Chance.constant(chance), delays }.worst_attempts()
+    else panic("out of range")
 }
 
 test "the attempts at worst are 1 + p + … + pⁿ" {

@@ -1,13 +1,14 @@
 // Laws about whole runs. This file is only here for its proofs, and users can't import it.
 import random
 
+import ./attempts { is_retry_of }
 import ./event { Event }
 import ./events { Events }
 import ./model { Model }
 import ./pieces { is_busy }
 import ./rate { Rate }
 import ./span { Piece }
-import ./sustaining { no_group_survives, sustains_itself }
+import ./sustaining { no_group_survives, retries_only_add, sustains_itself }
 import ./trigger { is_child_of }
 
 // Reads any number of events from a new run of any model.
@@ -30,10 +31,14 @@ pub fn first_events(model: Model<Int>, edit rng: random.Rng, count: Size) -> Lis
     if event.parent() is some(parent) { 0 <= parent < i and result[parent].time <= event.time }
   }
 
-  // Each child comes within its delay's bounds, and has the right kind, root and generation.
+  // Each child comes within its delay's bounds, and has the right kind, root, generation and
+  // attempt. A retry follows a failure that has retries left, and a success-only trigger never
+  // follows a failure.
   claim every event in result {
     if event.parent() is some(parent) {
-      0 <= parent < result.size and is_child_of(event, result[parent], model.triggers)
+      0 <= parent < result.size
+        and (is_child_of(event, result[parent], model.triggers)
+          or is_retry_of(event, result[parent], model.policies))
     }
   }
 
@@ -44,6 +49,7 @@ pub fn first_events(model: Model<Int>, edit rng: random.Rng, count: Size) -> Lis
         and event.kind == model.sources[source].kind
         and event.root == event.id
         and event.generation == 0
+        and event.attempt == 1
     }
   }
 
@@ -56,7 +62,7 @@ pub fn first_events(model: Model<Int>, edit rng: random.Rng, count: Size) -> Lis
 
   var events = model.events(edit rng), seen = List<Event<Int>>()
   for _ in 0..count {
-    invariant events.has_read(model.sources, model.triggers, seen)
+    invariant events.has_read(model.sources, model.triggers, model.policies, seen)
 
     seen.push(events.next() else break)
   }
@@ -84,14 +90,17 @@ pub fn first_events_from_pieces(
 
   var sources = copy model.sources
   sources[source].rate = Rate(opening, cycle)
-  first_events(Model(sources, model.triggers), edit rng, count)
+  first_events(Model(sources, model.triggers, model.policies), edit rng, count)
 }
 
 // No model has a group of kinds that keeps itself going, such as retries that each provoke a retry.
+// That's so whether its policies are at their worst, or nothing fails.
 pub proof fn no_model_sustains_itself(model: Model<Int>, group: [Int]) {
   claim not sustains_itself(group, model.triggers, model.policies)
+  claim not sustains_itself(group, model.triggers, [])
 
   no_group_survives(group, model.triggers, model.policies)
+  retries_only_add(group, model.triggers, model.policies)
 }
 
 // Reading several windows, of which none ends later than the last, gives exactly the same events as

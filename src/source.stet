@@ -57,7 +57,7 @@ internal fn Arrivals.pop(edit self, id: Int) -> Event<Kind> {
   claim result.id == id and result.time == (old self).next_time()
   claim result.cause is :spontaneous(source) and can_arrive(@sources, source, result.time)
   claim result.cause is :spontaneous(source) and identical(result.kind, @sources[source].kind)
-  claim result.generation == 0 and result.root == id
+  claim result.generation == 0 and result.root == id and result.attempt == 1
   claim @next_time() >= result.time
   claim result.place() == (old self).next_place() and @next_place() >= result.place()
   claim identical(@sources, old @sources)

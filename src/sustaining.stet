@@ -83,6 +83,7 @@ proof fn load_covers_children(
   require have_valid_strengths(triggers)
   require every trigger in triggers { never_climbs(trigger, ratings) }
   require every other in group { is_no_higher(kind, other, ratings) }
+  require not load_on(kind, triggers, policies, ratings).is_nan()
 
   claim 0.0
     <= children_within(group, kind, triggers, policies)
@@ -91,7 +92,11 @@ proof fn load_covers_children(
   last = triggers.last() else return
   earlier = triggers[..triggers.size - 1]
   load_covers_children(group, kind, earlier, policies, ratings)
-  if ratings.get(kind) is some(parent) and ratings.get(last.child) is some(child) {
+  if last.parent == kind
+      and last.strength != 0.0
+      and ratings.get(kind) is some(parent)
+      and ratings.get(last.child) is some(child)
+      and child.level == parent.level {
     add_heavier_children(
       children_within(group, kind, earlier, policies),
       load_on(kind, earlier, policies, ratings),
@@ -104,7 +109,8 @@ proof fn load_covers_children(
 
 // Rounding never reverses an order, so this holds of floats as it does of exact numbers.
 proof fn add_heavier_children(count: F64, load: F64, strength: F64, child: Weight, parent: Weight) {
-  require 0.0 <= count <= load, strength.is_finite(), strength >= 0.0
+  require 0.0 <= count <= load, strength >= 0.0
+  require not (strength * (child / parent)).is_nan()  // Retries can make a strength infinite.
 
   claim count <= add_to_load(load, strength * (child / parent))
   claim if child >= parent {
@@ -122,4 +128,54 @@ proof fn add_heavier_children(count: F64, load: F64, strength: F64, child: Weigh
     prove count + strength <= load + strength
     prove load + strength <= load + strength * (child / parent)
   }
+}
+
+// A group that sustains itself without retries still does with them.
+internal proof fn retries_only_add(
+  group: [Int],
+  triggers: [Trigger<Int>],
+  policies: [Policy<Int>],
+) {
+  require have_valid_strengths(triggers)
+
+  claim if sustains_itself(group, triggers, []) { sustains_itself(group, triggers, policies) }
+
+  prove every kind in group {
+    children_within(group, kind, triggers, []) <= children_within(group, kind, triggers, policies)
+  } by {
+    retries_add_children(group, kind, triggers, policies)
+  }
+}
+
+proof fn retries_add_children(
+  group: [Int],
+  kind: Int,
+  triggers: [Trigger<Int>],
+  policies: [Policy<Int>],
+) {
+  require have_valid_strengths(triggers)
+
+  claim 0.0
+    <= children_within(group, kind, triggers, [])
+    <= children_within(group, kind, triggers, policies)
+
+  last = triggers.last() else return
+  earlier = triggers[..triggers.size - 1]
+  retries_add_children(group, kind, earlier, policies)
+  prove counted_strength(last, policies) >= last.strength
+  add_larger(
+    children_within(group, kind, earlier, []),
+    children_within(group, kind, earlier, policies),
+    last.strength,
+    counted_strength(last, policies),
+  )
+}
+
+proof fn add_larger(a: F64, larger_a: F64, b: F64, larger_b: F64) {
+  require 0.0 <= a <= larger_a, 0.0 <= b <= larger_b
+
+  claim 0.0 <= a + b <= larger_a + larger_b
+
+  prove a + b <= larger_a + b
+  prove larger_a + b <= larger_a + larger_b
 }

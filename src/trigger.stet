@@ -238,6 +238,7 @@ internal spec fn is_child_of<Kind: Owned + Key>(
     and id == parent.id
     and child.root == parent.root
     and child.generation == parent.generation + 1
+    and child.attempt == 1
     and index < triggers.size
     and triggers[index].is_set_off_by(parent.kind, parent.failed)
     and triggers[index].child == child.kind
