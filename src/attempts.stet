@@ -54,6 +54,12 @@ internal fn Attempts.decide(edit self, edit event: Event<Kind>) {
   claim @next_place() >= (old self).next_place() or @next_place() >= (event.time, 1, event.id)
   claim identical(@policies, old @policies) and identical(@history, old @history + [event])
 
+  // This event gets the retry that it's owed, and no other gains or loses one.
+  claim is_owed(@waiting_for(event.id), event, @policies.all)
+  claim every other: Int {
+    other == event.id or @waiting_for(other) == (old self).waiting_for(other)
+  }
+
   found = @policies.find(event.kind)
   event.failed = found is some(at) and @rng.chance(@policies.all[at].chance.at(event.time))
   @history = proof_only(@history + [event])
@@ -88,6 +94,10 @@ internal fn Attempts.pop(edit self, id: Int) -> Event<Kind> {
   claim result.place() == (old self).next_place() and @next_place() >= result.place()
   claim any parent in @history { is_retry_of(result, parent, @policies.all) }
   claim identical(@policies, old @policies) and identical(@history, old @history)
+  claim every parent: Int {
+    (old self).waiting_for(parent)
+      == @waiting_for(parent) + if result.retries(parent) { 1 } else { 0 }
+  }
 
   Retry { time, parent, policy, root, generation, attempt } = @queue.pop(is_earlier) else never
   kind = @policies.all[policy].kind
@@ -97,6 +107,22 @@ internal fn Attempts.pop(edit self, id: Int) -> Event<Kind> {
 fn is_earlier(a: Retry, b: Retry) -> Bool { (a.time, a.parent) < (b.time, b.parent) }
 
 internal spec fn Attempts.is_empty(self) -> Bool { @queue.items().is_empty() }
+
+// How many retries of this event are still to come.
+internal spec fn Attempts.waiting_for(self, id: Int) -> Int {
+  @queue.items().count(retry => retry.parent == id)
+}
+
+// Whether an event should have this many retries. That's one for a failure that has any left,
+// though it may be none if its delay can reach the end of time.
+internal spec fn is_owed<Kind: Owned + Key>(
+  retries: Int,
+  event: Event<Kind>,
+  policies: [Policy<Kind>],
+) -> Bool {
+  delay = retry_delay(event, policies) else return retries == 0
+  retries == 1 or (retries == 0 and delay.can_outlast_time(event.time))
+}
 
 // Whether this event could have this retry.
 spec fn Retry.belongs_to<Kind: Owned + Key>(

@@ -1,6 +1,7 @@
 // How long after its parent a child comes.
 
 import ./problem { Problem }
+import ./span { end_of_time }
 
 internal type Wait = Duration where it >= 0s
 type Shape = between(low: Wait, high: Wait) | exponential(mean: Wait)
@@ -62,5 +63,13 @@ internal spec fn Delay.allows(self, wait: Duration) -> Bool {
   match @shape {
     :between(low, high) => low <= wait <= high
     :exponential(_) => wait >= 0s
+  }
+}
+
+// Whether a wait that starts at this time may reach the end of time.
+internal spec fn Delay.can_outlast_time(self, start: Duration) -> Bool {
+  match @shape {
+    :between(_, high) => start + high >= end_of_time
+    :exponential(_) => true
   }
 }

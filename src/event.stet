@@ -37,3 +37,8 @@ internal spec fn Event.place(self) -> (Duration, Int, Int) {
     :provoked(parent, _) | :retry(parent, _) => (@time, 1, parent)
   }
 }
+
+// Whether this is a retry of the event that has this id.
+internal spec fn Event.retries(self, id: Int) -> Bool {
+  @cause is :retry(parent, _) and parent == id
+}

@@ -2,7 +2,7 @@
 
 import random
 
-import ./attempts { Attempts, is_retry_of }
+import ./attempts { Attempts, is_owed, is_retry_of }
 import ./event { Event }
 import ./policy { Policy }
 import ./source { Arrivals, Source, can_arrive }
@@ -71,6 +71,9 @@ pub Events<Kind: Owned + Copy + Key> is Iterator {
       ) and identical(@children.history, old @children.history + [event])
     }
 
+    // A retry that's waiting is never lost or repeated, and the new event gets the one it's owed.
+    claim if (old self).keeps_retries() { @keeps_retries() }
+
     // Each event is the first in order of all that were waiting, and puts nothing ahead of itself.
     claim if result is some(event) {
       (event.place() == (old @arrivals).next_place()
@@ -136,7 +139,20 @@ internal spec fn Events.has_read(
     and identical(@attempts.policies.all, policies)
     and identical(@children.history, seen)
     and @next_id == seen.size
+    and @keeps_retries()
     and every event in seen { @has_none_before(event.time) and @has_none_ahead_of(event) }
+}
+
+// Whether each event so far has the retry that it's owed, which has either come or is waiting.
+internal spec fn Events.keeps_retries(self) -> Bool {
+  seen = @attempts.history
+  every id, event in seen {
+    is_owed(
+      seen.count(other => other.retries(id)) + @attempts.waiting_for(id),
+      event,
+      @attempts.policies.all,
+    ) and if event.cause is :retry(parent, _) { parent < id }
+  }
 }
 
 internal spec fn Events.has_none_before(self, end: Duration) -> Bool {

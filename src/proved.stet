@@ -1,7 +1,7 @@
 // Laws about whole runs. This file is only here for its proofs, and users can't import it.
 import random
 
-import ./attempts { is_retry_of }
+import ./attempts { is_owed, is_retry_of, retry_delay }
 import ./event { Event }
 import ./events { Events }
 import ./model { Model }
@@ -68,6 +68,36 @@ pub fn first_events(model: Model<Int>, edit rng: random.Rng, count: Size) -> Lis
   }
 
   seen
+}
+
+// Reads any number of events, and returns them with the time of the next, if there is one.
+pub fn retries_in_first_events(
+  model: Model<Int>,
+  edit rng: random.Rng,
+  count: Size,
+) -> (List<Event<Int>>, Duration?) {
+  spec seen = result.0
+
+  // No attempt is ever retried twice.
+  claim every id in 0..seen.size { seen.count(other => other.retries(id)) <= 1 }
+
+  // Once the run has ended, or passed all that its delay allows, a failed attempt with retries left
+  // has been retried exactly once, unless time could end first. No other attempt is retried.
+  claim every id, event in seen {
+    is_owed(seen.count(other => other.retries(id)), event, model.policies)
+      or (result.1 is some(next)
+        and retry_delay(event, model.policies) is some(delay)
+        and any due: Duration { due >= next and delay.allows(due - event.time) })
+  }
+
+  var events = model.events(edit rng), so_far = List<Event<Int>>()
+  for _ in 0..count {
+    invariant events.has_read(model.sources, model.triggers, model.policies, so_far)
+
+    so_far.push(events.next() else break)
+  }
+
+  (so_far, events.next_time())
 }
 
 // No spontaneous event falls where the user's own pieces are zero. This gives any one source of any
