@@ -50,6 +50,7 @@ internal fn Attempts.decide(edit self, edit event: Event<Kind>) {
   proved require event.id < Int.max_value() and event.attempt >= 1
 
   claim identical(event, Event { ..old event, failed: event.failed })
+  claim has_possible_outcome(event, @policies.all)
   claim @next_time() >= min((old self).next_time(), event.time)
   claim @next_place() >= (old self).next_place() or @next_place() >= (event.time, 1, event.id)
   claim identical(@policies, old @policies) and identical(@history, old @history + [event])
@@ -107,6 +108,16 @@ internal fn Attempts.pop(edit self, id: Int) -> Event<Kind> {
 fn is_earlier(a: Retry, b: Retry) -> Bool { (a.time, a.parent) < (b.time, b.parent) }
 
 internal spec fn Attempts.is_empty(self) -> Bool { @queue.items().is_empty() }
+
+// Only an event whose chance is above 0 fails, and none whose chance is 1 succeeds.
+internal spec fn has_possible_outcome<Kind: Owned + Key>(
+  event: Event<Kind>,
+  policies: [Policy<Kind>],
+) -> Bool {
+  index = policy_index(event.kind, policies) else return not event.failed
+  chance = policies[index].chance.at(event.time)
+  if event.failed { chance > 0.0 } else { chance != 1.0 }
+}
 
 // How many retries of this event are still to come.
 internal spec fn Attempts.waiting_for(self, id: Int) -> Int {

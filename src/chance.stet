@@ -1,5 +1,6 @@
 // A chance of failing over all of time. It's a rate whose heights are from 0 to 1.
 
+import ./pieces { are_valid, stay_under }
 import ./problem { Problem }
 import ./rate { Rate }
 import ./span { Piece }
@@ -14,6 +15,9 @@ pub type Chance {
 // Plays the opening pieces once, and then repeats the cycle forever. Either list may be empty. With
 // no cycle, the chance is zero after the opening.
 pub fn Chance.new(opening: [Piece], cycle: [Piece]) -> Chance fails Problem {
+  claim succeeds == (are_chances(opening) and are_chances(cycle))
+  claim if succeeds { result.follows(opening, cycle) }
+
   // The heights are checked first, so that a bad one isn't reported as a bad rate.
   peak = max(peak_of(opening), peak_of(cycle))
   Chance { heights: Rate(opening, cycle), peak }
@@ -21,14 +25,25 @@ pub fn Chance.new(opening: [Piece], cycle: [Piece]) -> Chance fails Problem {
 
 // The same chance, forever.
 pub fn Chance.constant(chance: F64) -> Chance fails Problem {
+  claim succeeds == (0.0 <= chance <= 1.0)
+  claim if succeeds { result.follows([], [:flat(chance, 1h)]) }
+
   Chance.repeating([:flat(chance, 1h)])
 }
 
 // Plays the pieces once, and is zero afterward.
-pub fn Chance.once(pieces: [Piece]) -> Chance fails Problem { Chance(opening: pieces, cycle: []) }
+pub fn Chance.once(pieces: [Piece]) -> Chance fails Problem {
+  claim succeeds == are_chances(pieces)
+  claim if succeeds { result.follows(pieces, []) }
+
+  Chance(opening: pieces, cycle: [])
+}
 
 // Repeats the pieces forever.
 pub fn Chance.repeating(pieces: [Piece]) -> Chance fails Problem {
+  claim succeeds == are_chances(pieces)
+  claim if succeeds { result.follows([], pieces) }
+
   Chance(opening: [], cycle: pieces)
 }
 
@@ -37,6 +52,9 @@ pub fn Chance.at(self, time: Duration) -> F64 { @heights.at(time) }
 
 // The greatest height that these pieces name. It fails if any isn't from 0 to 1.
 fn peak_of(pieces: [Piece]) -> Probability fails Problem {
+  claim succeeds == stay_under(pieces, 1.0)
+  claim if succeeds { stay_under(pieces, result) }
+
   var peak: Probability = 0.0
   for piece in pieces {
     (from, to) = match piece {
@@ -50,4 +68,14 @@ fn peak_of(pieces: [Piece]) -> Probability fails Problem {
   }
 
   peak
+}
+
+spec fn are_chances(pieces: [Piece]) -> Bool { are_valid(pieces) and stay_under(pieces, 1.0) }
+
+// Whether this chance is 0 and 1 where these pieces are, and none of them is above its peak.
+spec fn Chance.follows(self, opening: [Piece], cycle: [Piece]) -> Bool {
+  @heights.follows(opening, cycle)
+    and @heights.keeps_certainty(opening, cycle)
+    and stay_under(opening, @peak)
+    and stay_under(cycle, @peak)
 }

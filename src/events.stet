@@ -2,7 +2,7 @@
 
 import random
 
-import ./attempts { Attempts, is_owed, is_retry_of }
+import ./attempts { Attempts, has_possible_outcome, is_owed, is_retry_of }
 import ./event { Event }
 import ./policy { Policy }
 import ./source { Arrivals, Source, can_arrive }
@@ -70,6 +70,8 @@ pub Events<Kind: Owned + Copy + Key> is Iterator {
         event,
       ) and identical(@children.history, old @children.history + [event])
     }
+
+    claim if result is some(event) { has_possible_outcome(event, @attempts.policies.all) }
 
     // A retry that's waiting is never lost or repeated, and the new event gets the one it's owed.
     claim if (old self).keeps_retries() { @keeps_retries() }

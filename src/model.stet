@@ -4,7 +4,7 @@ import random
 
 import ./events { Events }
 import ./feedback { find_runaway }
-import ./policy { Policies, Policy }
+import ./policy { Policies, Policy, policy_index }
 import ./problem { Problem }
 import ./source { Source }
 import ./trigger { Trigger }
@@ -16,6 +16,7 @@ pub type Model<Kind: Owned + Copy + Key> {
   pub readonly policies: List<Policy<Kind>>,
 }
   claim every trigger in @triggers { trigger.strength.is_finite() and trigger.strength >= 0.0 }
+  claim every index, policy in @policies { policy_index(policy.kind, @policies) == index }
   claim dies_out(@triggers, @policies)
 
 // Refuses feedback that would grow forever, which includes feedback that just breaks even. A

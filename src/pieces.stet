@@ -27,6 +27,33 @@ internal spec fn is_busy_in(piece: Piece, offset: Int) -> Bool {
   }
 }
 
+// Whether this time is in a piece that's 1 from end to end, so that a chance is a certainty.
+internal spec fn is_certain(opening: [Piece], cycle: [Piece], time: Int) -> Bool {
+  since_opening = time - total_length(opening)
+  if since_opening < 0 { return is_certain_once(opening, time) }
+  total_length(cycle) > 0 and is_certain_once(cycle, since_opening % total_length(cycle))
+}
+
+internal spec fn is_certain_once(pieces: [Piece], time: Int) -> Bool {
+  last = pieces.last() else return false
+  earlier = pieces[..pieces.size - 1]
+  offset = time - total_length(earlier)
+  if offset < 0 { return is_certain_once(earlier, time) }
+  offset < length_of(last) and stays_within(last, 1.0, 1.0)
+}
+
+internal spec fn stays_within(piece: Piece, low: F64, high: F64) -> Bool {
+  match piece {
+    :flat(height, _) => low <= height <= high
+    :slope(from, to, _) => low <= from <= high and low <= to <= high
+  }
+}
+
+// Whether every height that these pieces name is from 0 to `high`.
+internal spec fn stay_under(pieces: [Piece], high: F64) -> Bool {
+  every piece in pieces { stays_within(piece, 0.0, high) }
+}
+
 // Whether these pieces keep to the limits in NOTES.md.
 internal spec fn are_valid(pieces: [Piece]) -> Bool {
   (every piece in pieces { is_valid(piece) }) and total_length(pieces) < 1 << 60

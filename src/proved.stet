@@ -1,11 +1,12 @@
 // Laws about whole runs. This file is only here for its proofs, and users can't import it.
 import random
 
-import ./attempts { is_owed, is_retry_of, retry_delay }
+import ./attempts { has_possible_outcome, is_owed, is_retry_of, retry_delay }
+import ./chance { Chance }
 import ./event { Event }
 import ./events { Events }
 import ./model { Model }
-import ./pieces { is_busy }
+import ./pieces { is_busy, is_certain }
 import ./rate { Rate }
 import ./span { Piece }
 import ./sustaining { no_group_survives, retries_only_add, sustains_itself }
@@ -59,6 +60,9 @@ pub fn first_events(model: Model<Int>, edit rng: random.Rng, count: Size) -> Lis
       source < model.sources.size and model.sources[source].rate.at(event.time) > 0.0
     }
   }
+
+  // Nothing fails without a policy, or where its chance is 0, and everything fails where it's 1.
+  claim every event in result { has_possible_outcome(event, model.policies) }
 
   var events = model.events(edit rng), seen = List<Event<Int>>()
   for _ in 0..count {
@@ -121,6 +125,36 @@ pub fn first_events_from_pieces(
   var sources = copy model.sources
   sources[source].rate = Rate(opening, cycle)
   first_events(Model(sources, model.triggers, model.policies), edit rng, count)
+}
+
+// Nothing fails where the user's own pieces are 0, and everything fails in a piece that's 1. This
+// gives any one policy of any model a chance made from these pieces, and reads a run of that.
+pub fn first_failures_from_pieces(
+  model: Model<Int>,
+  policy: Size,
+  opening: [Piece],
+  cycle: [Piece],
+  edit rng: random.Rng,
+  count: Size,
+) -> List<Event<Int>> {
+  require policy < model.policies.size
+
+  claim if succeeds {
+    every event in result {
+      if event.kind == model.policies[policy].kind {
+        time = event.time.micros()
+        if event.failed {
+          is_busy(opening, cycle, time)
+        } else {
+          not is_certain(opening, cycle, time)
+        }
+      }
+    }
+  }
+
+  var policies = copy model.policies
+  policies[policy].chance = Chance(opening, cycle)
+  first_events(Model(model.sources, model.triggers, policies), edit rng, count)
 }
 
 // No model has a group of kinds that keeps itself going, such as retries that each provoke a retry.

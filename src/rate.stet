@@ -1,9 +1,9 @@
 // A rate over all of time: an opening that's played once, and then a cycle that repeats.
 
-import ./pieces { are_valid, is_busy }
+import ./pieces { are_valid, is_busy, is_certain }
 import ./problem { Problem }
 import ./span { Piece, end_of_time }
-import ./track { Track, zero_where_pieces_are }
+import ./track { Track, one_where_pieces_are, zero_where_pieces_are }
 
 pub type Rate { opening: Track, cycle: Track }
 
@@ -12,6 +12,7 @@ pub type Rate { opening: Track, cycle: Track }
 pub fn Rate.new(opening: [Piece], cycle: [Piece]) -> Rate fails Problem {
   claim succeeds == (are_valid(opening) and are_valid(cycle))
   claim if succeeds { result.follows(opening, cycle) }
+  claim if succeeds { result.keeps_certainty(opening, cycle) }
 
   rate = Rate { opening: Track(opening), cycle: Track(cycle) }
   prove every time: Duration {
@@ -23,6 +24,20 @@ pub fn Rate.new(opening: [Piece], cycle: [Piece]) -> Rate fails Problem {
     // A cycle that has no length has no laps.
     if rate.cycle.length > 0s {
       zero_where_pieces_are(rate.cycle, cycle, (time - rate.opening.length) % rate.cycle.length)
+    }
+  }
+
+  prove every time: Duration {
+    if is_certain(opening, cycle, time.micros()) { rate.at(time) == 1.0 }
+  } by {
+    one_where_pieces_are(rate.opening, opening, opening.size, time)
+    if rate.cycle.length > 0s {
+      one_where_pieces_are(
+        rate.cycle,
+        cycle,
+        cycle.size,
+        (time - rate.opening.length) % rate.cycle.length,
+      )
     }
   }
 
@@ -129,4 +144,11 @@ fn split_into_laps(area: F64, area_per_lap: F64) -> (Lap, F64)? {
 // Whether this rate is above zero just where these pieces are.
 internal spec fn Rate.follows(self, opening: [Piece], cycle: [Piece]) -> Bool {
   every time: Duration { (@at(time) > 0.0) == is_busy(opening, cycle, time.micros()) }
+}
+
+// Whether this rate is exactly 1, with no rounding, throughout each of these pieces that is.
+internal spec fn Rate.keeps_certainty(self, opening: [Piece], cycle: [Piece]) -> Bool {
+  every time: Duration {
+    if is_certain(opening, cycle, time.micros()) { @at(time) == 1.0 }
+  }
 }

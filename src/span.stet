@@ -55,6 +55,7 @@ internal fn Span.rate_at(self, time: Duration) -> F64 {
 
   // It's zero just where both ends are, and at the foot of a slope up from zero.
   claim (result > 0.0) == (@from > 0.0 or (@to > 0.0 and time > @start))
+  claim if @from == 1.0 and @to == 1.0 { result == 1.0 }
 
   if @first_busy_time() is not some(first) or time < first { return 0.0 }
 

@@ -1,6 +1,6 @@
 // Pieces laid end to end, once.
 
-import ./pieces { are_valid, is_busy_in, is_busy_once, is_valid, total_length }
+import ./pieces { are_valid, is_busy_in, is_busy_once, is_certain_once, is_valid, total_length }
 import ./problem { Problem }
 import ./span { Piece, Span, end_of_time }
 
@@ -99,4 +99,13 @@ proof fn zero_where_first_pieces_are(track: Track, pieces: [Piece], count: Int, 
     == (time.micros() < total_length(pieces[..count]) and track.rate_at(time) > 0.0)
 
   if count > 0 { zero_where_first_pieces_are(track, pieces, count - 1, time) }
+}
+
+// A track is exactly 1 wherever its first few pieces are certain, by induction.
+internal proof fn one_where_pieces_are(track: Track, pieces: [Piece], count: Int, time: Duration) {
+  require track.follows(pieces), 0 <= count <= pieces.size
+
+  claim if is_certain_once(pieces[..count], time.micros()) { track.rate_at(time) == 1.0 }
+
+  if count > 0 { one_where_pieces_are(track, pieces, count - 1, time) }
 }
