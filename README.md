@@ -1,5 +1,5 @@
 # arrivals
-Random arrival times for load tests, with rush hours and sudden pileups. You describe a rate over time, optional batch sizes, and how strongly each kind of event provokes further ones. The package yields timestamped events as you ask for them, each spontaneous or linked to its parent. (It's a Hawkes process, over Poisson sources whose rates vary.)
+Random arrival times for load tests, with rush hours and sudden pileups. You describe a rate over time, optional batch sizes, how strongly each kind of event provokes further ones, and when events fail and are retried. The package yields timestamped events as you ask for them, each spontaneous or linked to its parent. (It's a Hawkes process, over Poisson sources whose rates vary.)
 
 Add it to a Stet program with `stet add PATH/TO/THIS/FOLDER load/arrivals`.
 
@@ -40,6 +40,51 @@ fn main() {
 
 demo/main.stet charts a day at a shop, and traces its worst retry storm back to one visit. Build it with `stet build demo/main.stet -o tmp/demo`, and run `tmp/demo`.
 
+## An outage
+A policy makes one kind of event fail, and retries it as a client would. Every attempt sets off its kind's triggers, so here the queries quadruple while the requests are failing. Run it with `stet run demo/outage.stet`.
+
+```stet
+import load/arrivals { Chance, Delay, Model, Policy, Rate, Source, Trigger }
+import random
+
+type Kind = request | query
+
+fn main() {
+  // Every request fails from 60s until 90s. A client tries three more times, backing off.
+  outage = Chance.once([:flat(0.0, 60s), :flat(1.0, 30s)])
+  backoff = [1s, 2s, 4s].map(wait => Delay.exactly(wait))
+
+  model = Model<Kind>(
+    sources: [Source { kind: :request, rate: Rate.constant(100.0) }],
+    triggers: [
+      Trigger { parent: :request, child: :query, strength: 2.0, delay: Delay.exactly(5ms) },
+    ],
+    policies: [Policy { kind: :request, chance: outage, delays: backoff }],
+  )
+
+  var rng = random.new(7)
+  var events = model.events(edit rng)
+  for end in 15..=120 by 15 {
+    window = events.until(end * 1s)
+    failed = window.count(event => event.failed)
+    retries = window.count(event => event.attempt > 1)
+    queries = window.count(event => event.kind == :query)
+    Console.print("until {end}s: {failed} failed, {retries} retries, {queries} queries")
+  }
+}
+```
+
+```text
+until 15s: 0 failed, 0 retries, 2910 queries
+until 30s: 0 failed, 0 retries, 3070 queries
+until 45s: 0 failed, 0 retries, 2787 queries
+until 60s: 0 failed, 0 retries, 2970 queries
+until 75s: 4969 failed, 3461 retries, 10113 queries
+until 90s: 5923 failed, 4437 retries, 11957 queries
+until 105s: 0 failed, 680 retries, 4306 queries
+until 120s: 0 failed, 0 retries, 2954 queries
+```
+
 ## Describing traffic
 A time is a Duration since the start of the run, to the microsecond. A kind is a variant of your own, a Text or an Int. A call that's given something out of range fails with a `Problem`, which says why.
 
@@ -48,13 +93,18 @@ A time is a Duration since the start of the run, to the microsecond. A kind is a
 | `Rate.constant(per_second)` | A steady rate |
 | `Rate.once(pieces)`, `Rate.repeating(pieces)` | Flat and sloping pieces, which are followed by silence, or repeat forever |
 | `Rate(opening, cycle)` | Some pieces once, such as a warm-up, and then others forever |
-| `Batch.exactly(n)`, `Batch.between(low, high)`, `Batch.weighted([(1, 9.0), (20, 1.0)])` | How many events each arrival brings. Without a batch, it's one |
+| `Batch.exactly(n)`, `Batch.between(low, high)`, `Batch.weighted([(1, 9.0), (20, 1.0)])` | How many events each arrival brings. Without a batch, it's one. A rate counts batches, and not their events |
 | `Source { kind, rate, batch }` | Spontaneous events. Several sources may have the same kind |
 | `Delay.exactly(wait)`, `Delay.between(low, high)`, `Delay.exponential(mean)` | How long after its parent each child comes |
 | `Trigger { parent, child, strength, delay }` | Each `parent` provokes a Poisson number of `child`, which is `strength` on average |
-| `Model(sources, triggers)` | All of it. This fails with `:runaway(kinds)` if feedback would grow forever |
+| `Trigger { …, on_success_only: true }` | A trigger that a failed attempt doesn't set off, as when a visitor moves on only once a page has loaded |
+| `Chance.constant(chance)`, `Chance.once(pieces)`, `Chance.repeating(pieces)`, `Chance(opening, cycle)` | A chance of failing over time. Its pieces are a rate's, with heights from 0 to 1, so it's zero after pieces that don't repeat |
+| `Policy { kind, chance, delays }` | Each attempt of this kind fails independently, with the chance at its own time. If attempt k fails and there's a k-th delay, one retry follows after that delay. A kind has at most one policy, and never fails without one |
+| `Model(sources, triggers, policies)` | All of it. The last two may be left out. This fails with `:runaway(kinds)` if feedback would grow forever |
 
-Feedback is judged a whole loop at a time. A page may provoke 50 fetches, so long as a fetch provokes less than 1/50 of a page.
+Feedback is judged a whole loop at a time. A page may provoke 50 fetches, so long as a fetch provokes less than 1/50 of a page. Feedback that just breaks even is refused, since the traffic from a steady source would rise without limit.
+
+Retries alone are never refused, since they run out, but they strengthen a loop. If p is the greatest height that a policy's pieces name, however briefly, and it has n delays, each trigger whose parent is that kind counts at its strength times 1 + p + … + pⁿ. A success-only trigger counts at its plain strength. **This judges an outage as if it never ended.** So with the policy above, a request must provoke less than 0.25 requests, though they only fail for 30 seconds.
 
 ## Reading it
 | Call | It returns |
@@ -66,12 +116,13 @@ Feedback is judged a whole loop at a time. A page may provoke 50 fetches, so lon
 | `events.next_time()` | When the next event is due, so that you can sleep until then |
 | `model.expected_spontaneous(from, to)` | The mean number of spontaneous events at or after `from` and before `to`. Add `kind: …` for one kind |
 | `rate.at(time)`, `rate.expected(from, to)` | One rate's height, and its mean number of arrivals |
+| `chance.at(time)` | The chance of failing at that time |
 
-An event has an `id`, which counts from 0, a `time` and a `kind`. Its `cause` is `:spontaneous(source)` or `:provoked(parent, trigger)`, where `parent` is an id and the others are indexes in the model's lists. `parent()` is that id or none, `root` is the id of the spontaneous event that started its burst, and `generation` counts its ancestors.
+An event has an `id`, which counts from 0, a `time` and a `kind`. Its `cause` is `:spontaneous(source)`, `:provoked(parent, trigger)` or `:retry(parent, policy)`, where `parent` is an id and the others are indexes in the model's lists. `parent()` is that id or none, `root` is the id of the spontaneous event that started its burst, and `generation` counts its ancestors. `failed` says whether it failed, and `attempt` is 1 unless it's a retry. A retry is a child of the attempt that failed, with the same kind and the next attempt number. Policies change neither the times of spontaneous events for a seed, nor their expected number.
 
-A run keeps only the next event of each source, and the next child of each parent and trigger, so its memory depends on how many parents still have children to come, and not on how many events have been read. Long lists of sources, pieces, batch sizes or triggers are searched, and not read through for each event. On one core it makes about 15 million events a second from a steady source, and about a million in a very large pileup.
+A run keeps only the next event of each source, the next child of each parent and trigger, and each retry that's still to come, so its memory depends on how many parents still have children to come, and not on how many events have been read. Long lists of sources, pieces, batch sizes, triggers or policies are searched, and not read through for each event. On one core it makes about 15 million events a second from a steady source, and about a million in a very large pileup.
 
-A loop of many kinds with a few triggers each is checked a generation at a time, which takes about 10 ms for a site of 10,000 pages. If n generations don't settle a loop of n kinds, as when it nearly breaks even, or if it has very many triggers, checking it takes n² memory and up to n³ time. That's 0.3 s for 1,000 kinds, and over a minute for 10,000.
+A loop of many kinds with a few triggers each is checked a generation at a time, which takes about 10 ms for a site of 10,000 pages. If n generations don't settle a loop of n kinds, as when it nearly breaks even, or if it has very many triggers, checking it takes n² memory and up to n³ time. That's 0.3 s for 1,000 kinds, and over a minute and 1.5 GB for 10,000. For 100,000 it needs more memory than most machines have. No loop is refused just for its number of kinds.
 
 ## What's proved
 The proofs are checked with Int as the kind. The laws about whole runs are in src/proved.stet, and hold for every model and all random numbers.
@@ -79,18 +130,25 @@ The proofs are checked with Int as the kind. The laws about whole runs are in sr
 **Runs**
 - Events come out in time order, and their ids count up from 0. Within one microsecond, spontaneous events come first, by source, and then children, by parent.
 - A child's parent is an event that has already come out, at the same time or earlier.
-- A child's wait is within the bounds that its trigger's delay was given, so `Delay.exactly(2s)` is exact for every child. That trigger joins the parent's kind to the child's, and the child has its parent's root and the next generation.
-- A spontaneous event has its source's kind, and starts its own burst.
+- A provoked child's wait is within the bounds that its trigger's delay was given, so `Delay.exactly(2s)` is exact for every child. That trigger joins the parent's kind to the child's, and the child has its parent's root and the next generation. It's attempt 1.
+- A spontaneous event has its source's kind, is attempt 1, and starts its own burst.
 - No spontaneous event falls where the pieces that you gave its source are zero, nor before the start, nor after pieces that don't repeat. `rate.at` is zero at just those times, and a list of pieces is refused just when it breaks the limits in NOTES.md.
 - Reading in several windows gives exactly the same events as reading once, and leaves the run in the same state.
 
-These say that every event that comes is right. It's also proved that a run never ends while an arrival or a child is waiting, but that every event that should come is scheduled is only tested.
+These hold with policies too, where a retry is a child. They say that every event that comes is right. It's also proved that a run never ends while an arrival, a child or a retry is waiting, but that every arrival and provoked child that should come is scheduled is only tested.
+
+**Failures and retries**
+- Only a failed attempt with retries left is retried, and never twice. Its retry comes within that delay's bounds, names it and its policy, and has its kind and root, and the next generation and attempt.
+- Each such attempt has been retried once the run ends or passes that delay's upper bound, unless that bound reaches the end of time. An exponential delay has no upper bound, so there it's only tested that the retry comes.
+- Nothing fails without a policy, or where the pieces that you gave its chance are zero. Everything fails in a piece that's 1 throughout. That a slope down from 1 is exactly 1 at its first instant is only tested.
+- A failed attempt never sets off a success-only trigger.
+- A chance is refused just when a height isn't from 0 to 1, or its pieces break a rate's limits. No Model has two policies for one kind.
 
 **Feedback**
-- No Model has a group of kinds in which each provokes, on average, one or more events of the group. That covers a retry that provokes 1.5 retries, two triggers of 0.6 that add up, and a ring of strengths of 1.
-- More generally, every Model's kinds can be given levels and weights, such that no trigger with any strength leads up a level, and each event outweighs the children that it expects on its own level. That also covers a loop of unequal strengths, such as 50 and 1/40.
+- No Model has a group of kinds in which each provokes, on average, one or more events of the group. That covers a page that provokes 1.5 pages, two triggers of 0.6 that add up, and a ring of strengths of 1. It holds both of the plain strengths, and with retries counted as above.
+- More generally, every Model's kinds can be given levels and weights, such that no trigger with any strength leads up a level, and each event outweighs the children that it and its retries expect on its own level. That also covers a loop of unequal strengths, such as 50 and 1/40.
 
-Both hold because `Model(…)` checks the weights against your own triggers, on every call, and accepts nothing that fails. The proof is that the check is right and can't be skipped. It works in floats. Its sums are proved to round up, so no strength is lost among many, and it leaves 5 parts in ten billion to spare for the rounding of each term. That such weights make every burst die out is a standard theorem, which src/weights.stet explains but doesn't prove.
+Both hold because `Model(…)` checks the weights against your own triggers, on every call, and accepts nothing that fails. The proof is that the check is right and can't be skipped. It works in floats. Its sums are proved to round up, so no strength is lost among many, and it leaves 5 parts in ten billion to spare for the rounding of each term. That such weights make every burst die out is a standard theorem, which src/weights.stet explains but doesn't prove. For a policy, it's proved that no piece is above p, and that retries never make a trigger count for less. That the factor is 1 + p + … + pⁿ is only tested.
 
 **Expected numbers**
 - `expected_spontaneous` adds up `rate.expected` times the mean batch size, for every source of the kind. Those two numbers are only tested.
@@ -99,6 +157,8 @@ Both hold because `Model(…)` checks the weights against your own triggers, on 
 - The height of `rate.at` where it isn't zero, and that the expected numbers are the area under it.
 - The traffic has the right amount and shape: the counts, gaps, batch sizes, broods and delays, including their tails and the edges of what's accepted. It's also compared with a textbook simulation of a Hawkes process.
 - Sources are independent of each other and of the children, and adding to a model leaves its earlier sources' events as they were.
+- Attempts fail independently, as often as a chance between 0 and 1 says, and a retry's wait is spread as its delay says. A failed attempt sets off its other triggers at full strength, and policies leave the spontaneous times as they were.
+- A model without policies gives the runs that it gave before there were any.
 - No pileup is cut short. Whole runs are counted to beyond generation 1,000, and with hundreds of thousands of children waiting.
 - Feedback that dies out is accepted, and a refusal names kinds that really do run away. Both are compared with an exact answer on random models of three kinds. Larger loops, of up to 10,000 kinds, are tried on each side of breaking even.
 - The package's own checks never panic. For example, a run would panic sooner than place an arrival in a piece that's silent, and `Model(…)` would if it had grouped the loops wrongly.
