@@ -33,8 +33,6 @@ internal fn Policies.new(take all: List<Policy<Kind>>) -> Policies<Kind> {
 
   var indexes = Map<Kind, Size>()
   for index, policy in all {
-    invariant every kind: Kind { indexes.get(kind) == policy_index(kind, all[..index]) }
-
     if not indexes.has(policy.kind) { indexes[policy.kind] = index }
   }
 

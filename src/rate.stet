@@ -30,6 +30,7 @@ pub fn Rate.new(opening: [Piece], cycle: [Piece]) -> Rate fails Problem {
   prove every time: Duration {
     if is_certain(opening, cycle, time.micros()) { rate.at(time) == 1.0 }
   } by {
+    // The same two cases show where it's exactly 1.
     one_where_pieces_are(rate.opening, opening, opening.size, time)
     if rate.cycle.length > 0s {
       one_where_pieces_are(

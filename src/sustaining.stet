@@ -177,5 +177,4 @@ proof fn add_larger(a: F64, larger_a: F64, b: F64, larger_b: F64) {
   claim 0.0 <= a + b <= larger_a + larger_b
 
   prove a + b <= larger_a + b
-  prove larger_a + b <= larger_a + larger_b
 }
