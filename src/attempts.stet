@@ -7,9 +7,9 @@ import ./event { Event }
 import ./policy { Policies, Policy, policy_index }
 import ./span { end_of_time }
 
-// A retry that's due. Its parent is the attempt that failed.
+// A retry that's due. Its parent is the attempt that failed, and `generation` is that parent's.
 type Retry { time: Duration, parent: Int, policy: Size, root: Int, generation: Int, attempt: Int }
-  where 0 <= generation - 1 <= parent and attempt >= 2
+  where 0 <= generation <= parent and attempt >= 2
 
 internal type Attempts<Kind: Owned + Copy + Key> {
   internal readonly policies: Policies<Kind>,
@@ -47,7 +47,7 @@ internal fn Attempts.next_place(self) -> (Duration, Int, Int) {
 // Decides whether an event fails, and if so, schedules any retry that it has left.
 internal fn Attempts.decide(edit self, edit event: Event<Kind>) {
   proved require event.id == @history.size and 0 <= event.generation <= event.id
-  proved require event.id < Int.max_value() and event.attempt >= 1
+  proved require event.attempt >= 1
 
   claim identical(event, Event { ..old event, failed: event.failed })
   claim has_possible_outcome(event, @policies.all)
@@ -76,7 +76,7 @@ internal fn Attempts.decide(edit self, edit event: Event<Kind>) {
     parent: event.id,
     policy,
     root: event.root,
-    generation: event.generation + 1,
+    generation: event.generation,
     attempt: event.attempt + 1,
   }
 
@@ -102,7 +102,7 @@ internal fn Attempts.pop(edit self, id: Int) -> Event<Kind> {
 
   Retry { time, parent, policy, root, generation, attempt } = @queue.pop(is_earlier) else never
   kind = @policies.all[policy].kind
-  Event { id, time, kind, cause: :retry(parent, policy), root, generation, attempt }
+  Event { id, time, kind, cause: :retry(parent, policy), root, generation: generation + 1, attempt }
 }
 
 fn is_earlier(a: Retry, b: Retry) -> Bool { (a.time, a.parent) < (b.time, b.parent) }
@@ -142,7 +142,7 @@ spec fn Retry.belongs_to<Kind: Owned + Key>(
   policies: [Policy<Kind>],
 ) -> Bool {
   (@parent, @root) == (event.id, event.root)
-    and @generation == event.generation + 1
+    and @generation == event.generation
     and @attempt == event.attempt + 1
     and policy_index(event.kind, policies) == @policy
     and retry_delay(event, policies) is some(delay)
