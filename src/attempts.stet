@@ -16,7 +16,7 @@ internal type Attempts<Kind: Owned + Copy + Key> {
   rng: random.Rng,
   queue: Heap<Retry>,
 
-  // Every event that has been decided. Only the proofs keep this.
+  // Every event that has had its chance of a retry. Only the proofs keep this.
   internal readonly history: ProofOnly<List<Event<Kind>>> = proof_only([]),
 }
   claim is_heap(@queue.items(), is_earlier)
@@ -44,13 +44,21 @@ internal fn Attempts.next_place(self) -> (Duration, Int, Int) {
   (@next_time(), 1, @queue.peek()?.parent else 0)
 }
 
-// Decides whether an event fails, and if so, schedules any retry that it has left.
-internal fn Attempts.decide(edit self, edit event: Event<Kind>) {
+// Decides whether an event fails.
+internal fn Attempts.draw_failure(edit self, event: Event<Kind>) -> Bool {
+  claim has_possible_outcome(Event { ..event, failed: result }, @policies.all)
+  claim identical(@policies, old @policies) and identical(@history, old @history)
+  claim identical(@queue, old @queue)
+
+  policy = @policies.find(event.kind) else return false
+  @rng.chance(@policies.all[policy].chance.at(event.time))
+}
+
+// Schedules an event's retry, if it failed and has any left.
+internal fn Attempts.schedule_retry(edit self, event: Event<Kind>) {
   proved require event.id == @history.size and 0 <= event.generation <= event.id
   proved require event.attempt >= 1
 
-  claim identical(event, Event { ..old event, failed: event.failed })
-  claim has_possible_outcome(event, @policies.all)
   claim @next_time() >= min((old self).next_time(), event.time)
   claim @next_place() >= (old self).next_place() or @next_place() >= (event.time, 1, event.id)
   claim identical(@policies, old @policies) and identical(@history, old @history + [event])
@@ -61,12 +69,10 @@ internal fn Attempts.decide(edit self, edit event: Event<Kind>) {
     other == event.id or @waiting_for(other) == (old self).waiting_for(other)
   }
 
-  found = @policies.find(event.kind)
-  event.failed = found is some(at) and @rng.chance(@policies.all[at].chance.at(event.time))
   @history = proof_only(@history + [event])
   if not event.failed { return }
 
-  policy = found else never
+  policy = @policies.find(event.kind) else return
   delay = @policies.all[policy].delays.get(event.attempt - 1) else return
   time = event.time + (delay.quantile(@rng.float()) else return)
   if time >= end_of_time { return }

@@ -94,7 +94,8 @@ pub Events<Kind: Owned + Copy + Key> is Iterator {
     }
 
     @next_id += 1
-    @attempts.decide(edit event)
+    event.failed = @attempts.draw_failure(event)
+    @attempts.schedule_retry(event)
     @children.provoke(event)
     event
   }
