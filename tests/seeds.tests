@@ -1,5 +1,5 @@
 // Users keep a seed to repeat a load test, so a change to the package mustn't change its run.
-import arrivals { Batch, Delay, Model, Rate, Source, Trigger }
+import arrivals { Batch, Chance, Delay, Model, Policy, Rate, Source, Trigger }
 import random
 
 import ./helpers { Kind }
@@ -27,5 +27,36 @@ test "a model without policies gives the runs that it always has" {
     "71928812 visit provoked(4560, 2) 3297 8",
     "68238598 visit spontaneous(0) 5000 0",
     "67741348 click provoked(4825, 0) 2514 15",
+  ]
+}
+
+test "a model whose policies give up gives the runs that it always has" {
+  sources = [Source { kind: Kind.visit, rate: Rate.constant(5.0), batch: Batch.between(1, 3) }]
+  echo = Trigger<Kind> { parent: :click, child: :visit, strength: 0.1, delay: Delay.exactly(0s) }
+  triggers = [
+    Trigger { parent: Kind.visit, child: :click, strength: 0.5, delay: Delay.between(1s, 5s) },
+    Trigger { ..echo, on_success_only: true },
+  ]
+
+  policies: List<Policy<Kind>> = [
+    Policy {
+      kind: :visit,
+      chance: Chance.repeating([:slope(0.0, 1.0, 7s), :flat(1.0, 9s)]),
+      delays: [Delay.exactly(1s), Delay.between(1s, 3s), Delay.exponential(2s)],
+    },
+    Policy { kind: :click, chance: Chance.constant(0.5), delays: [Delay.between(0s, 1s)] },
+  ]
+
+  var rng = random.new(7)
+  last_events = List.filled_by(3, _ => {
+    event =
+      Model(sources, triggers, policies).events(edit rng).get(5000) else panic("the run ended")
+    "{event.time.micros()} {event.kind} {event.cause} {event.root} {event.attempt} {event.failed}"
+  })
+
+  expect last_events == [
+    "93321838 click retry(4929, 1) 4708 2 true",
+    "97114171 visit spontaneous(0) 5000 1 true",
+    "87803057 visit spontaneous(0) 5000 1 true",
   ]
 }
