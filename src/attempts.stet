@@ -73,7 +73,7 @@ internal fn Attempts.schedule_retry(edit self, event: Event<Kind>) {
   if not event.failed { return }
 
   policy = @policies.find(event.kind) else return
-  delay = @policies.all[policy].delays.get(event.attempt - 1) else return
+  delay = @policies.all[policy].delay_after(event.attempt) else return
   time = event.time + (delay.quantile(@rng.float()) else return)
   if time >= end_of_time { return }
 
@@ -161,7 +161,9 @@ internal spec fn retry_delay<Kind: Owned + Key>(
   policies: [Policy<Kind>],
 ) -> Delay? {
   if not event.failed { return none }
-  policies[try policy_index(event.kind, policies)].delays.get(event.attempt - 1)
+  policy = policies[try policy_index(event.kind, policies)]
+  if policy.delays.get(event.attempt - 1) is some(listed) { return listed }
+  if policy.keep_trying { policy.delays.last() } else { none }
 }
 
 // Whether a retry names this parent and its kind's policy, continues its burst as its next attempt,

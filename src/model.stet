@@ -17,6 +17,9 @@ pub type Model<Kind: Owned + Copy + Key> {
 }
   claim every trigger in @triggers { trigger.strength.is_finite() and trigger.strength >= 0.0 }
   claim every index, policy in @policies { policy_index(policy.kind, @policies) == index }
+  claim every policy in @policies {
+    if policy.keep_trying { policy.delays.size > 0 }
+  }
   claim dies_out(@triggers, @policies)
 
 // Refuses feedback that would grow forever, which includes feedback that just breaks even. A
@@ -40,6 +43,7 @@ pub fn Model.new<Kind: Owned + Copy + Key + Shown>(
   by_kind = Policies(policies)
   for index, policy in policies {
     if by_kind.find(policy.kind) != index { fail :duplicate_policy("{policy.kind}") }
+    if policy.keep_trying and policy.delays.is_empty() { fail :no_delay_to_repeat("{policy.kind}") }
   }
 
   if find_runaway(triggers, by_kind) is some(kinds) { fail :runaway(kinds.map(kind => "{kind}")) }

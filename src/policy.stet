@@ -6,7 +6,19 @@ import ./trigger { Trigger }
 
 // Each event of this kind fails with the chance at its own time. If attempt k fails and there's a
 // k-th delay, one retry follows after that delay.
-pub data Policy<Kind: Owned> { kind: Kind, chance: Chance, delays: List<Delay> = [] }
+pub data Policy<Kind: Owned> {
+  kind: Kind,
+  chance: Chance,
+  delays: List<Delay> = [],
+  keep_trying: Bool = false,  // If so, the last delay is used again until an attempt succeeds.
+}
+
+// The delay that follows this attempt's failure, or none if the client gives up.
+internal fn Policy.delay_after(self, attempt: Int) -> Delay? {
+  require attempt >= 1
+
+  if @keep_trying and attempt > @delays.size { @delays.last() } else { @delays.get(attempt - 1) }
+}
 
 internal type MeanAttempts = F64 where it.is_finite() and it >= 1.0
 

@@ -12,6 +12,7 @@ pub type Problem =
   | runaway(kinds: List<Text>)
   | bad_chance(F64)
   | duplicate_policy(kind: Text)
+  | no_delay_to_repeat(kind: Text)
 
 Problem is Shown {
   fn text(self) -> Text {
@@ -31,6 +32,7 @@ Problem is Shown {
       :runaway(kinds) => "the feedback through {kinds.join(", ")} would grow forever"
       :bad_chance(chance) => "a chance of failing must be from 0 to 1, and not {chance}"
       :duplicate_policy(kind) => "{kind} has more than one retry policy"
+      :no_delay_to_repeat(kind) => "{kind} can't keep trying, since its policy has no delays"
     }
   }
 }

@@ -29,6 +29,11 @@ pub fn backoff(chance: Chance) -> Policy<Call> {
   Policy { kind: :request, chance, delays: [1s, 2s, 4s].map(wait => Delay.exactly(wait)) }
 }
 
+// The same, and then every 4s until they get through.
+pub fn persistent(chance: Chance) -> Policy<Call> {
+  Policy { ..backoff(chance), keep_trying: true }
+}
+
 // Everything fails. A request is retried three times, and a query twice.
 pub fn both_layers_down() -> List<Policy<Call>> {
   down = Chance.constant(1.0)
