@@ -6,7 +6,7 @@
 // children, since each generation then weighs less than the last. This module looks for such
 // weights, and weights.stet checks them.
 //
-// Retries run out, so an event and its retries count as one, with all of their children.
+// An event and its retries count as one, with all of their children.
 
 import graph
 
@@ -18,7 +18,7 @@ import ./weights { Rating, Weight, dies_out, find_overloaded }
 // are meant to add up to 1, but as floats they fall just short.
 const margin = 1e-9
 
-// Kinds are numbered from 0, and a strength isn't negative. Retries can make it overflow.
+// Kinds are numbered from 0, and a strength isn't negative. Retries can make it infinite.
 type Link { parent: Size, child: Size, strength: F64 }
 
 // Kinds that all lead to each other, numbered afresh, and the links between them.

@@ -20,12 +20,14 @@ internal fn Policy.delay_after(self, attempt: Int) -> Delay? {
   if @keep_trying and attempt > @delays.size { @delays.last() } else { @delays.get(attempt - 1) }
 }
 
-internal type MeanAttempts = F64 where it.is_finite() and it >= 1.0
+internal type MeanAttempts = F64 where it >= 1.0
 
 // How many attempts an event makes on average if the chance stays at its peak, p. With n delays,
-// that's 1 + p + … + pⁿ. It's never none, but the prover can't tell that of a logarithm.
+// that's 1 + p + … + pⁿ. If it keeps trying the sum has no last term, and is infinite if p is 1.
+// It's never none, but the prover can't tell that of a logarithm.
 internal fn Policy.worst_attempts(self) -> MeanAttempts? {
   (peak, retries) = (@chance.peak, F64(@delays.size))
+  if @keep_trying { return MeanAttempts.of(1.0 / (1.0 - peak)) }
   if peak == 1.0 or @delays.is_empty() { return MeanAttempts.of(1.0 + retries) }
 
   // Adding up the terms would lose a little to rounding with each, and this form doesn't.
@@ -63,7 +65,8 @@ internal fn Policies.find(self, kind: Kind) -> Size? {
 internal fn Policies.strength_of(self, trigger: Trigger<Kind>) -> F64 {
   claim identical(result, counted_strength(trigger, @all))
 
-  if trigger.on_success_only { return trigger.strength }
+  // A strength of 0 stays 0, even if the attempts are infinite.
+  if trigger.on_success_only or trigger.strength == 0.0 { return trigger.strength }
   policy = @find(trigger.parent) else return trigger.strength
   attempts = @all[policy].worst_attempts() else panic("a policy's mean attempts are out of range")
   trigger.strength * attempts
@@ -74,7 +77,9 @@ internal spec fn counted_strength<Kind: Owned + Key>(
   trigger: Trigger<Kind>,
   policies: [Policy<Kind>],
 ) -> F64 {
-  if policy_index(trigger.parent, policies) is some(index) and not trigger.on_success_only {
+  if policy_index(trigger.parent, policies) is some(index)
+      and not trigger.on_success_only
+      and trigger.strength != 0.0 {
     trigger.strength * (policies[index].worst_attempts() else F64.max_value())
   } else {
     trigger.strength
