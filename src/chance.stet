@@ -1,5 +1,6 @@
 // A chance of failing over all of time. It's a rate whose heights are from 0 to 1.
 
+import ./delay { Delay }
 import ./pieces { are_valid, stay_under }
 import ./problem { Problem }
 import ./rate { Rate }
@@ -49,6 +50,9 @@ pub fn Chance.repeating(pieces: [Piece]) -> Chance fails Problem {
 
 // The chance at this time. Where two pieces meet, the later one applies.
 pub fn Chance.at(self, time: Duration) -> F64 { @heights.at(time) }
+
+// Whether there's a time from which every attempt would fail, if this delay were used forever.
+internal fn Chance.can_trap(self, delay: Delay) -> Bool { @heights.can_stay_at_one(delay.step()) }
 
 // The greatest height that these pieces name. It fails if any isn't from 0 to 1.
 fn peak_of(pieces: [Piece]) -> Probability fails Problem {

@@ -58,6 +58,14 @@ internal fn Delay.quantile(self, share: F64) -> Wait? {
   }
 }
 
+// The greatest common divisor of all the waits that this delay can give. It's 0s if they all are.
+internal fn Delay.step(self) -> Wait {
+  match @shape {
+    :between(low, high) => if low == high { low } else { 1us }
+    :exponential(mean) => min(mean, 1us)
+  }
+}
+
 // Whether a child may come this long after its parent.
 internal spec fn Delay.allows(self, wait: Duration) -> Bool {
   match @shape {

@@ -18,12 +18,15 @@ pub type Model<Kind: Owned + Copy + Key> {
   claim every trigger in @triggers { trigger.strength.is_finite() and trigger.strength >= 0.0 }
   claim every index, policy in @policies { policy_index(policy.kind, @policies) == index }
   claim every policy in @policies {
-    if policy.keep_trying { policy.delays.size > 0 }
+    if policy.keep_trying {
+      policy.delays.last() is some(last) and not policy.chance.can_trap(last)
+    }
   }
   claim dies_out(@triggers, @policies)
 
-// Refuses feedback that would grow forever, which includes feedback that just breaks even. A
-// policy is judged as if its chance stayed at its greatest height.
+// Refuses feedback that would grow forever, which includes feedback that just breaks even, as
+// retries do if they never get through. In a loop of triggers, a policy is judged as if its chance
+// stayed at its greatest height.
 pub fn Model.new<Kind: Owned + Copy + Key + Shown>(
   take sources: List<Source<Kind>>,
   take triggers: List<Trigger<Kind>> = [],
@@ -43,7 +46,10 @@ pub fn Model.new<Kind: Owned + Copy + Key + Shown>(
   by_kind = Policies(policies)
   for index, policy in policies {
     if by_kind.find(policy.kind) != index { fail :duplicate_policy("{policy.kind}") }
-    if policy.keep_trying and policy.delays.is_empty() { fail :no_delay_to_repeat("{policy.kind}") }
+    if policy.keep_trying {
+      last = policy.delays.last() else fail :no_delay_to_repeat("{policy.kind}")
+      if policy.chance.can_trap(last) { fail :endless_retries("{policy.kind}") }
+    }
   }
 
   if find_runaway(triggers, by_kind) is some(kinds) { fail :runaway(kinds.map(kind => "{kind}")) }

@@ -13,6 +13,7 @@ pub type Problem =
   | bad_chance(F64)
   | duplicate_policy(kind: Text)
   | no_delay_to_repeat(kind: Text)
+  | endless_retries(kind: Text)
 
 Problem is Shown {
   fn text(self) -> Text {
@@ -33,6 +34,7 @@ Problem is Shown {
       :bad_chance(chance) => "a chance of failing must be from 0 to 1, and not {chance}"
       :duplicate_policy(kind) => "{kind} has more than one retry policy"
       :no_delay_to_repeat(kind) => "{kind} can't keep trying, since its policy has no delays"
+      :endless_retries(kind) => "the retries of {kind} would grow forever, since its last delay can keep them where every attempt fails"
     }
   }
 }

@@ -1,5 +1,6 @@
 // A rate over all of time: an opening that's played once, and then a cycle that repeats.
 
+import ./delay { Wait }
 import ./pieces { are_valid, is_busy, is_certain }
 import ./problem { Problem }
 import ./span { Piece, end_of_time }
@@ -96,6 +97,12 @@ fn expected_in_laps(cycle: Track, from: Duration, to: Duration) -> F64 {
   cycle.expected(from % length, length)
     + F64(restarts - 1) * cycle.total()
     + cycle.expected(0s, to % length)
+}
+
+// Whether steps of this length, from some time, would never land below 1. Any step but 0s leaves
+// the opening in the end.
+internal fn Rate.can_stay_at_one(self, step: Wait) -> Bool {
+  @cycle.can_stay_at_one(step) or (step == 0s and @opening.can_stay_at_one(step))
 }
 
 // A lap lasts at least a microsecond, so time ends before these run out.

@@ -64,6 +64,17 @@ internal fn Span.rate_at(self, time: Duration) -> F64 {
   if rate > 0.0 { rate } else { smallest_positive }
 }
 
+// The start and the end of the part that's below 1, which may be empty. It's searched for, since a
+// slope can round to 1 for longer than an instant.
+internal fn Span.part_below_one(self) -> (Duration, Duration) {
+  claim @start <= result.0 <= result.1 <= @end
+
+  rises = @from <= @to
+  length = (@end - @start).micros()
+  turn = @start + length.partition_point(i => (@rate_at(@start + i * 1us) < 1.0) == rises) * 1us
+  if rises { (@start, turn) } else { (turn, @end) }
+}
+
 // The expected number of arrivals in the part of a window that this span covers.
 internal fn Span.expected(self, from: Duration, to: Duration) -> F64 {
   first = @first_busy_time() else return 0.0

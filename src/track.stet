@@ -1,5 +1,6 @@
 // Pieces laid end to end, once.
 
+import ./delay { Wait }
 import ./pieces { are_valid, is_busy_in, is_busy_once, is_certain_once, is_valid, total_length }
 import ./problem { Problem }
 import ./span { Piece, Span, end_of_time }
@@ -62,6 +63,33 @@ internal fn Track.time_at(self, area: F64) -> Duration {
   if not 0 < next < @totals.size { panic("an arrival was placed outside its track") }
   (before, after) = (@totals[next - 1], @totals[next])
   @spans[next - 1].time_at((area - before) / (after - before))
+}
+
+// Whether steps of this length, from some time, would never land below 1 if the track repeated.
+//
+// In the end they land on every time that's a multiple of `period` from the first. So each part
+// that's below 1 is wrapped around one period, and any gap between those parts is such a time.
+internal fn Track.can_stay_at_one(self, step: Wait) -> Bool {
+  if @length == 0s { return false }
+
+  period = @length.micros().gcd(step.micros())
+  var parts = @spans.map(span => {
+    (from, to) = span.part_below_one()
+    start = from.micros() % period
+    (start, start + (to - from).micros())
+  })
+
+  parts.sort()
+
+  // What runs past the end of the period covers its beginning.
+  var covered = 0
+  for (_, end) in parts { covered = max(covered, end - period) }
+  for (start, end) in parts {
+    if start > covered { return true }
+    covered = max(covered, end)
+  }
+
+  covered < period
 }
 
 fn Track.count_ended_by(self, time: Duration) -> Int {
