@@ -42,12 +42,25 @@ fn long_pileups() -> Model<Int> {
 }
 
 // The kinds share 100,000 requests a second. Each has its own policy, and all go down together.
-fn outage(kinds: Int) -> Model<Int> {
+fn outage(kinds: Int, keep_trying: Bool = false) -> Model<Int> {
   rate = Rate.constant(100_000.0 / F64(kinds))
   chance = Chance.once([:flat(0.0, 2s), :flat(1.0, 10s)])
   delays = [1s, 2s, 4s].map(wait => Delay.between(wait / 2, wait))
   sources = List.filled_by(kinds, kind => Source { kind, rate })
-  Model(sources, [], List.filled_by(kinds, kind => Policy { kind, chance, delays }))
+  Model(sources, [], List.filled_by(kinds, kind => Policy { kind, chance, delays, keep_trying }))
+}
+
+// Only the last of a million pieces lets a client through, so each makes a million attempts.
+fn brief_recovery() -> Model<Int> {
+  cycle = List.filled_by(1_000_000, i => Piece.flat(if i < 999_999 { 1.0 } else { 0.0 }, 1s))
+  policy = Policy {
+    kind: 0,
+    chance: Chance.repeating(cycle),
+    delays: [Delay.exactly(1s)],
+    keep_trying: true,
+  }
+
+  Model([Source { kind: 0, rate: Rate.once([:flat(10.0, 1s)]) }], [], [policy])
 }
 
 // Each kind provokes the next `reach` kinds, around a ring.
@@ -94,6 +107,9 @@ fn main() {
   read("long pileups", 100s, () => long_pileups())
   read("an outage", 20s, () => outage(kinds: 1))
   read("an outage of 100,000 kinds", 20s, () => outage(kinds: 100_000))
+  read("clients that keep trying", 20s, () => outage(kinds: 1, keep_trying: true))
+  read("100,000 kinds that keep trying", 20s, () => outage(kinds: 100_000, keep_trying: true))
+  read("an outage of a million pieces", 1000h, () => brief_recovery())
   read("a ring of 3,000 kinds", 100s, () => ring(3000, reach: 1))
   read("1,000 kinds that all provoke each other", 100s, () => ring(1000, reach: 1000))
   read_whole_pileup(roots: 1_000_000.0, strength: 0.5, min_depth: 15)

@@ -24,7 +24,7 @@ fn random_chances(edit rng: random.Rng, unit: Duration) -> List<Piece> {
   })
 }
 
-// The retry of attempt k waits from k - 1 to k units.
+// The k-th delay is from k - 1 to k units.
 fn random_policy(edit rng: random.Rng, kind: Kind, unit: Duration) -> Policy<Kind> {
   Policy {
     kind,
@@ -44,7 +44,8 @@ fn random_model(edit rng: random.Rng, unit: Duration) -> Model<Kind> {
   policies = rng.sample(Kind.all, rng.below(4)).map(kind => random_policy(edit rng, kind, unit))
   most_attempts = 1 + (policies.map(policy => policy.delays.size).max() else 0)
 
-  // The strengths add up to less than 1, even with retries, so the model is never refused.
+  // The strengths add up to less than 1, even with retries, so the model is never refused
+  // unless a policy keeps trying.
   count = rng.below(5)
   triggers = List.filled_by(count, _ => Trigger {
     parent: random_kind(edit rng),
@@ -58,7 +59,18 @@ fn random_model(edit rng: random.Rng, unit: Duration) -> Model<Kind> {
     },
   })
 
-  Model(sources, triggers, policies)
+  var model = Model(sources, triggers, policies)
+  for index in 0..policies.size {
+    var marked = copy model.policies
+    marked[index].keep_trying = rng.chance(0.5)
+    model = Model(sources, triggers, marked) catch e {
+      expect marked[index].keep_trying
+      expect e is :no_delay_to_repeat(_) | :endless_retries(_) | :runaway(_)
+      continue
+    }
+  }
+
+  model
 }
 
 fn expect_true_story(model: Model<Kind>, all: [Event<Kind>], event: Event<Kind>) {
@@ -122,10 +134,12 @@ test "just the failures that have retries left are retried, once, and in time" (
     expect if event.failed { chance > 0.0 } else { chance < 1.0 }
 
     waits = (retries.get(some(event.id)) else []).map(retry => retry.time - event.time)
-    if not event.failed or event.attempt > (policy?.delays.size else 0) {
+    listed = policy?.delays.size else 0
+    longest = unit * min(event.attempt, listed)
+    if not event.failed or (event.attempt > listed and policy?.keep_trying != true) {
       expect waits.is_empty()
-    } else if event.time + unit * event.attempt < unit * 40 {
-      expect waits is [wait] and unit * (event.attempt - 1) <= wait <= unit * event.attempt
+    } else if event.time + longest < unit * 40 {
+      expect waits is [wait] and longest - unit <= wait <= longest
     }
   }
 }
