@@ -83,7 +83,7 @@ internal fn Attempts.schedule_retry(edit self, event: Event<Kind>) {
     policy,
     root: event.root,
     generation: event.generation,
-    attempt: event.attempt + 1,
+    attempt: event.attempt.checked_add(1) else panic("a run has more events than an Int can count"),
   }
 
   @queue.push(retry, is_earlier)

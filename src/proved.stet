@@ -94,6 +94,21 @@ pub fn retries_in_first_events(
         and any due: Duration { due >= next and delay.allows(due - event.time) })
   }
 
+  // An attempt that succeeds is never retried, and a client that keeps trying never gives up. Each
+  // of its failures is retried, unless there's still time for that, or time could end first.
+  claim every id, event in seen { event.failed or seen.count(other => other.retries(id)) == 0 }
+  claim every id, event in seen {
+    every policy in model.policies {
+      if policy.keep_trying and policy.kind == event.kind and event.failed {
+        delay = policy.delays.get(event.attempt - 1) else policy.delays[policy.delays.size - 1]
+        seen.count(other => other.retries(id)) == 1
+          or delay.can_outlast_time(event.time)
+          or (result.1 is some(next)
+            and any due: Duration { due >= next and delay.allows(due - event.time) })
+      }
+    }
+  }
+
   var events = model.events(edit rng), so_far = List<Event<Int>>()
   for _ in 0..count {
     invariant events.has_read(model.sources, model.triggers, model.policies, so_far)
