@@ -80,6 +80,7 @@ spec fn are_chances(pieces: [Piece]) -> Bool { are_valid(pieces) and stay_under(
 spec fn Chance.follows(self, opening: [Piece], cycle: [Piece]) -> Bool {
   @heights.follows(opening, cycle)
     and @heights.keeps_certainty(opening, cycle)
+    and @heights.keeps_dead_ends(opening, cycle)
     and stay_under(opening, @peak)
     and stay_under(cycle, @peak)
 }

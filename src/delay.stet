@@ -74,6 +74,14 @@ internal spec fn Delay.allows(self, wait: Duration) -> Bool {
   }
 }
 
+// Whether every wait is 0s.
+internal spec fn Delay.is_instant(self) -> Bool {
+  match @shape {
+    :between(_, high) => high == 0s
+    :exponential(mean) => mean == 0s
+  }
+}
+
 // Whether a wait that starts at this time may reach the end of time.
 internal spec fn Delay.can_outlast_time(self, start: Duration) -> Bool {
   match @shape {

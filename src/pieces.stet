@@ -42,6 +42,17 @@ internal spec fn is_certain_once(pieces: [Piece], time: Int) -> Bool {
   offset < length_of(last) and stays_within(last, 1.0, 1.0)
 }
 
+// Whether a client could never get past a piece that's 1 from end to end, because the cycle has no
+// other, or because it doesn't wait between attempts.
+internal spec fn is_dead_end(opening: [Piece], cycle: [Piece], waits: Bool) -> Bool {
+  if waits {
+    cycle.size > 0 and every piece in cycle { stays_within(piece, 1.0, 1.0) }
+  } else {
+    (any piece in opening { stays_within(piece, 1.0, 1.0) })
+      or any piece in cycle { stays_within(piece, 1.0, 1.0) }
+  }
+}
+
 internal spec fn stays_within(piece: Piece, low: F64, high: F64) -> Bool {
   match piece {
     :flat(height, _) => low <= height <= high

@@ -3,10 +3,11 @@ import random
 
 import ./attempts { has_possible_outcome, is_owed, is_retry_of, retry_delay }
 import ./chance { Chance }
+import ./delay { Delay }
 import ./event { Event }
 import ./events { Events }
 import ./model { Model }
-import ./pieces { is_busy, is_certain }
+import ./pieces { is_busy, is_certain, is_dead_end }
 import ./rate { Rate }
 import ./span { Piece }
 import ./sustaining { no_group_survives, retries_only_add, sustains_itself }
@@ -170,6 +171,26 @@ pub fn first_failures_from_pieces(
   var policies = copy model.policies
   policies[policy].chance = Chance(opening, cycle)
   first_events(Model(model.sources, model.triggers, policies), edit rng, count)
+}
+
+// No client keeps trying into an outage that never ends, or into any outage without waiting. This
+// gives any one policy of any model the mark, a chance made from these pieces, and a last delay.
+pub fn keep_trying_from_pieces(
+  model: Model<Int>,
+  policy: Size,
+  opening: [Piece],
+  cycle: [Piece],
+  last: Delay,
+) -> Model<Int> {
+  require policy < model.policies.size
+
+  claim if is_dead_end(opening, cycle, waits: not last.is_instant()) { fails }
+
+  var policies = copy model.policies
+  policies[policy].keep_trying = true
+  policies[policy].chance = Chance(opening, cycle)
+  policies[policy].delays.push(last)
+  Model(model.sources, model.triggers, policies)
 }
 
 // No model has a group of kinds that keeps itself going, such as retries that each provoke a retry.

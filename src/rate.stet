@@ -1,7 +1,7 @@
 // A rate over all of time: an opening that's played once, and then a cycle that repeats.
 
 import ./delay { Wait }
-import ./pieces { are_valid, is_busy, is_certain }
+import ./pieces { are_valid, is_busy, is_certain, is_dead_end }
 import ./problem { Problem }
 import ./span { Piece, end_of_time }
 import ./track { Track, one_where_pieces_are, zero_where_pieces_are }
@@ -14,6 +14,7 @@ pub fn Rate.new(opening: [Piece], cycle: [Piece]) -> Rate fails Problem {
   claim succeeds == (are_valid(opening) and are_valid(cycle))
   claim if succeeds { result.follows(opening, cycle) }
   claim if succeeds { result.keeps_certainty(opening, cycle) }
+  claim if succeeds { result.keeps_dead_ends(opening, cycle) }
 
   rate = Rate { opening: Track(opening), cycle: Track(cycle) }
   prove every time: Duration {
@@ -158,5 +159,14 @@ internal spec fn Rate.follows(self, opening: [Piece], cycle: [Piece]) -> Bool {
 internal spec fn Rate.keeps_certainty(self, opening: [Piece], cycle: [Piece]) -> Bool {
   every time: Duration {
     if is_certain(opening, cycle, time.micros()) { @at(time) == 1.0 }
+  }
+}
+
+// Whether its tracks are plain traps wherever these pieces are a dead end.
+internal spec fn Rate.keeps_dead_ends(self, opening: [Piece], cycle: [Piece]) -> Bool {
+  every step: Duration {
+    if is_dead_end(opening, cycle, waits: step != 0s) {
+      @cycle.is_plain_trap(step) or (step == 0s and @opening.is_plain_trap(step))
+    }
   }
 }

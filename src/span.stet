@@ -68,6 +68,7 @@ internal fn Span.rate_at(self, time: Duration) -> F64 {
 // slope can round to 1 for longer than an instant.
 internal fn Span.part_below_one(self) -> (Duration, Duration) {
   claim @start <= result.0 <= result.1 <= @end
+  claim if @is_certain() { result.0 == result.1 }
 
   rises = @from <= @to
   length = (@end - @start).micros()
@@ -126,3 +127,6 @@ internal spec fn Span.follows(self, piece: Piece) -> Bool {
     :slope(from, to, _) => @from == from and @to == to
   }
 }
+
+// Whether this span is 1 from end to end.
+internal spec fn Span.is_certain(self) -> Bool { @from == 1.0 and @to == 1.0 }

@@ -70,21 +70,52 @@ internal fn Track.time_at(self, area: F64) -> Duration {
 // In the end they land on every time that's a multiple of `period` from the first. So each part
 // that's below 1 is wrapped around one period, and any gap between those parts is such a time.
 internal fn Track.can_stay_at_one(self, step: Wait) -> Bool {
+  claim if @is_plain_trap(step) { result }
+
   if @length == 0s { return false }
 
   period = @length.micros().gcd(step.micros())
-  var parts = @spans.map(span => {
+  parts = @spans.map(span => {
     (from, to) = span.part_below_one()
     start = from.micros() % period
     (start, start + (to - from).micros())
   })
 
-  parts.sort()
+  prove if step == 0s { period == @length.micros() }
+  prove if step == 0s {
+    every span in @spans {
+      if span.is_certain() { is_gap(span.start.micros(), parts, period) }
+    }
+  }
 
-  // What runs past the end of the period covers its beginning.
+  prove if every span in @spans { span.is_certain() } { is_gap(0, parts, period) }
+
+  has_gap(parts, period)
+}
+
+// Whether these parts leave any of a period uncovered. Each starts within it, and what runs past
+// its end covers its beginning.
+fn has_gap(parts: [(Int, Int)], period: Int) -> Bool {
+  require period > 0, every part in parts { part.1 >= 0 }
+
+  claim every point: Int {
+    if is_gap(point, parts, period) { result }
+  }
+
   var covered = 0
-  for (_, end) in parts { covered = max(covered, end - period) }
-  for (start, end) in parts {
+  for (_, end) in parts {
+    invariant every point: Int {
+      if is_gap(point, parts, period) { covered <= point }
+    }
+
+    covered = max(covered, end - period)
+  }
+
+  for (start, end) in parts.sorted() {
+    invariant every point: Int {
+      if is_gap(point, parts, period) { covered <= point }
+    }
+
     if start > covered { return true }
     covered = max(covered, end)
   }
@@ -101,6 +132,17 @@ internal spec fn Track.follows(self, pieces: [Piece]) -> Bool {
   @length.micros() == total_length(pieces)
     and @spans.size == pieces.size
     and are_laid_out(@spans, pieces)
+}
+
+spec fn is_gap(point: Int, parts: [(Int, Int)], period: Int) -> Bool {
+  0 <= point < period
+    and every part in parts { not part.0 <= point < part.1 and part.1 <= point + period }
+}
+
+// Whether it's 1 throughout, or it's 1 anywhere and the steps go nowhere.
+internal spec fn Track.is_plain_trap(self, step: Duration) -> Bool {
+  (any span in @spans { span.is_certain() })
+    and (step == 0s or every span in @spans { span.is_certain() })
 }
 
 // Whether these are the spans of the first few pieces, each starting where the earlier pieces end.
