@@ -1,7 +1,7 @@
 // Clients that keep trying until they get through.
 import arrivals { Chance, Delay, Event, Model, Policy, Problem, Rate, Source }
 
-import ./helpers { is_plausible }
+import ./helpers { has_exponential_tail, is_plausible }
 import ./service { Call, backoff, calls, calls_on_success, outage, persistent, requests, run }
 
 const end_of_time = (1 << 60) * 1us
@@ -124,6 +124,16 @@ test "each use of the last delay draws its own wait" {
   // Whether one wait is short says nothing of the next.
   (outcomes, mean) = (pairs.group_by(it => it), F64(pairs.size) / 4.0)
   expect outcomes.size == 4 and outcomes.all((_, alike) => is_plausible(alike.size, mean, mean))
+}
+
+test "an exponential last delay is used again too" {
+  policy = Policy { ..persistent(Chance.constant(0.8)), delays: [Delay.exponential(1s)] }
+  all = run(Model([requests(500.0, 10s)], [], [policy]), seed: 11).list()
+  expect bursts_in(all).all(burst => ends_in_its_one_success(burst))
+  expect has_exponential_tail(
+    all.filter_map(event => event.time - all[try event.parent()].time),
+    1s,
+  )
 }
 
 test "a client tries each second through an outage of a whole day" {
