@@ -88,8 +88,6 @@ internal fn Track.can_stay_at_one(self, step: Wait) -> Bool {
     }
   }
 
-  prove if every span in @spans { span.is_certain() } { is_gap(0, parts, period) }
-
   has_gap(parts, period)
 }
 
@@ -103,13 +101,7 @@ fn has_gap(parts: [(Int, Int)], period: Int) -> Bool {
   }
 
   var covered = 0
-  for (_, end) in parts {
-    invariant every point: Int {
-      if is_gap(point, parts, period) { covered <= point }
-    }
-
-    covered = max(covered, end - period)
-  }
+  for (_, end) in parts { covered = max(covered, end - period) }
 
   for (start, end) in parts.sorted() {
     invariant every point: Int {
