@@ -85,6 +85,19 @@ until 105s: 0 failed, 680 retries, 4306 queries
 until 120s: 0 failed, 0 retries, 2954 queries
 ```
 
+### Clients that keep trying
+Queue consumers and webhook senders don't give up. For those, write `Policy { kind: :request, chance: outage, delays: backoff, keep_trying: true }`. Its delays are used in order, and then the last is used again, with a new wait drawn each time, until an attempt succeeds. Above, the requests level off at 400 a second, and those that begin from 60s until 83s are never served. With the mark they climb to 900 a second, and all get through by 94s.
+
+The mark belongs to one policy, and its retries are like any others. A run keeps one retry for each client that's still trying, and nothing for the attempts that are over.
+
+A marked policy with no delays is refused with `:no_delay_to_repeat(kind)`. One whose clients might never get through is refused with `:endless_retries(kind)`, since their retries would grow forever:
+
+| The chance | The last delay | To be accepted |
+|-|-|-|
+| Stays at 1 forever, as `Chance.constant(1.0)` does | Any | End the outage, however late: `Chance.once([:flat(1.0, 24h)])` |
+| Is 1 at any time | Is always 0s | Let it wait |
+| Repeats, such as 1 for 10s of each minute | Is exact, and can land on a chance of 1 every time, as 1m does | Give it jitter, with `Delay.between` |
+
 ## Describing traffic
 A time is a Duration since the start of the run, to the microsecond. A kind is a variant of your own, a Text or an Int. A call that's given something out of range fails with a `Problem`, which says why.
 
@@ -100,11 +113,14 @@ A time is a Duration since the start of the run, to the microsecond. A kind is a
 | `Trigger { …, on_success_only: true }` | A trigger that a failed attempt doesn't set off, as when a visitor moves on only once a page has loaded |
 | `Chance.constant(chance)`, `Chance.once(pieces)`, `Chance.repeating(pieces)`, `Chance(opening, cycle)` | A chance of failing over time. Its pieces are a rate's, with heights from 0 to 1, so it's zero after pieces that don't repeat |
 | `Policy { kind, chance, delays }` | Each attempt of this kind fails independently, with the chance at its own time. If attempt k fails and there's a k-th delay, one retry follows after that delay. A kind has at most one policy, and never fails without one |
-| `Model(sources, triggers, policies)` | All of it. The last two may be left out. This fails with `:runaway(kinds)` if feedback would grow forever |
+| `Policy { …, keep_trying: true }` | A policy whose last delay is used again for each further failure, until an attempt succeeds |
+| `Model(sources, triggers, policies)` | All of it. The last two may be left out. This fails with `:runaway(kinds)` if a loop of triggers would grow forever |
 
 Feedback is judged a whole loop at a time. A page may provoke 50 fetches, so long as a fetch provokes less than 1/50 of a page. Feedback that just breaks even is refused, since the traffic from a steady source would rise without limit.
 
-Retries alone are never refused, since they run out, but they strengthen a loop. If p is the greatest height that a policy's pieces name, however briefly, and it has n delays, each trigger whose parent is that kind counts at its strength times 1 + p + … + pⁿ. A success-only trigger counts at its plain strength. **This judges an outage as if it never ended.** So with the policy above, a request must provoke less than 0.25 requests, though they only fail for 30 seconds.
+Retries that run out are never refused by themselves, but they strengthen a loop. If p is the greatest height that a policy's pieces name, however briefly, and it has n delays, each trigger whose parent is that kind counts at its strength times 1 + p + … + pⁿ. A success-only trigger counts at its plain strength. **This judges an outage as if it never ended.** So with the policy above, a request must provoke less than 0.25 requests, though they only fail for 30 seconds.
+
+If a policy keeps trying, that sum has no last term, and comes to 1 / (1 - p). So if its chance ever reaches 1, a loop through its kind's triggers is refused however weak it is, unless those are success-only. Triggers that don't lead back to its kind may have any strength.
 
 ## Reading it
 | Call | It returns |
@@ -140,15 +156,17 @@ These hold with policies too, where a retry is a child. They say that every even
 **Failures and retries**
 - Only a failed attempt with retries left is retried, and never twice. Its retry comes within that delay's bounds, names it and its policy, and has its kind and root, and the next generation and attempt.
 - Each such attempt has been retried once the run ends or passes that delay's upper bound, unless that bound reaches the end of time. An exponential delay has no upper bound, so there it's only tested that the retry comes.
+- Under a policy that keeps trying, every failed attempt has retries left, and its delay is the last one once the list has run out. An attempt that succeeds is never retried.
 - Nothing fails without a policy, or where the pieces that you gave its chance are zero. Everything fails in a piece that's 1 throughout. That a slope down from 1 is exactly 1 at its first instant is only tested.
 - A failed attempt never sets off a success-only trigger.
-- A chance is refused just when a height isn't from 0 to 1, or its pieces break a rate's limits. No Model has two policies for one kind.
+- A chance is refused just when a height isn't from 0 to 1, or its pieces break a rate's limits. No Model has two policies for one kind, or one that keeps trying with no delays.
+- A policy that keeps trying is refused if its cycle's pieces are all 1 throughout, or if any piece is and its last delay is always 0s. Refusing the other clients that might never get through, and accepting the rest, is only tested.
 
 **Feedback**
 - No Model has a group of kinds in which each provokes, on average, one or more events of the group. That covers a page that provokes 1.5 pages, two triggers of 0.6 that add up, and a ring of strengths of 1. It holds both of the plain strengths, and with retries counted as above.
 - More generally, every Model's kinds can be given levels and weights, such that no trigger with any strength leads up a level, and each event outweighs the children that it and its retries expect on its own level. That also covers a loop of unequal strengths, such as 50 and 1/40.
 
-Both hold because `Model(…)` checks the weights against your own triggers, on every call, and accepts nothing that fails. The proof is that the check is right and can't be skipped. It works in floats. Its sums are proved to round up, so no strength is lost among many, and it leaves 5 parts in ten billion to spare for the rounding of each term. That such weights make every burst die out is a standard theorem, which src/weights.stet explains but doesn't prove. For a policy, it's proved that no piece is above p, and that retries never make a trigger count for less. That the factor is 1 + p + … + pⁿ is only tested.
+Both hold because `Model(…)` checks the weights against your own triggers, on every call, and accepts nothing that fails. The proof is that the check is right and can't be skipped. It works in floats. Its sums are proved to round up, so no strength is lost among many, and it leaves 5 parts in ten billion to spare for the rounding of each term. That such weights make every burst die out is a standard theorem, which src/weights.stet explains but doesn't prove. For a policy, it's proved that no piece is above p, and that retries never make a trigger count for less. That the factor is 1 + p + … + pⁿ, or 1 / (1 - p) if it keeps trying, is only tested.
 
 **Expected numbers**
 - `expected_spontaneous` adds up `rate.expected` times the mean batch size, for every source of the kind. Those two numbers are only tested.
@@ -158,7 +176,8 @@ Both hold because `Model(…)` checks the weights against your own triggers, on 
 - The traffic has the right amount and shape: the counts, gaps, batch sizes, broods and delays, including their tails and the edges of what's accepted. It's also compared with a textbook simulation of a Hawkes process.
 - Sources are independent of each other and of the children, and adding to a model leaves its earlier sources' events as they were.
 - Attempts fail independently, as often as a chance between 0 and 1 says, and a retry's wait is spread as its delay says. A failed attempt sets off its other triggers at full strength, and policies leave the spontaneous times as they were.
-- A model without policies gives the runs that it gave before there were any.
+- A model without policies gives the runs that it gave before there were any, and one whose policies give up gives those that it gave before any could keep trying.
+- Each use of a last delay draws its own wait. Which policies are refused as endless is compared with following a client from every microsecond of small random chances.
 - No pileup is cut short. Whole runs are counted to beyond generation 1,000, and with hundreds of thousands of children waiting.
 - Feedback that dies out is accepted, and a refusal names kinds that really do run away. Both are compared with an exact answer on random models of three kinds. Larger loops, of up to 10,000 kinds, are tried on each side of breaking even.
 - The package's own checks never panic. For example, a run would panic sooner than place an arrival in a piece that's silent, and `Model(…)` would if it had grouped the loops wrongly.
