@@ -26,13 +26,15 @@ internal type MeanAttempts = F64 where it >= 1.0
 // that's 1 + p + … + pⁿ. If it keeps trying the sum has no last term, and is infinite if p is 1.
 // It's never none, but the prover can't tell that of a logarithm.
 internal fn Policy.worst_attempts(self) -> MeanAttempts? {
+  claim if result is some(mean) { mean.is_finite() != (@keep_trying and @chance.peak == 1.0) }
+
   (peak, retries) = (@chance.peak, F64(@delays.size))
   if @keep_trying { return MeanAttempts.of(1.0 / (1.0 - peak)) }
   if peak == 1.0 or @delays.is_empty() { return MeanAttempts.of(1.0 + retries) }
 
   // Adding up the terms would lose a little to rounding with each, and this form doesn't.
   sum = 1.0 - peak * (retries * peak.ln()).expm1() / (1.0 - peak)
-  MeanAttempts.of(sum)
+  if sum.is_finite() { MeanAttempts.of(sum) } else { none }
 }
 
 // A model's policies, which can be looked up by kind.
