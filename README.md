@@ -141,32 +141,39 @@ A run keeps only the next event of each source, the next child of each parent an
 A loop of many kinds with a few triggers each is checked a generation at a time, which takes about 10 ms for a site of 10,000 pages. If n generations don't settle a loop of n kinds, as when it nearly breaks even, or if it has very many triggers, checking it takes n² memory and up to n³ time. That's 0.3 s for 1,000 kinds, and over a minute and 1.5 GB for 10,000. For 100,000 it needs more memory than most machines have. No loop is refused just for its number of kinds.
 
 ## What's proved
-The proofs are checked with Int as the kind. The laws about whole runs are in src/proved.stet, and hold for every model and all random numbers.
+These rules hold for every model and all random numbers, and a retry counts as a child. They're proved with Int as the kind, and the laws about whole runs are in src/proved.stet.
+
+They limit which events can come, and don't say how many do. That a run has as many arrivals, children and failures as you asked for is only tested.
 
 **Runs**
 - Events come out in time order, and their ids count up from 0. Within one microsecond, spontaneous events come first, by source, and then children, by parent.
 - A child's parent is an event that has already come out, at the same time or earlier.
-- A provoked child's wait is within the bounds that its trigger's delay was given, so `Delay.exactly(2s)` is exact for every child. That trigger joins the parent's kind to the child's, and the child has its parent's root and the next generation. It's attempt 1.
+- A provoked child comes within its delay's bounds, so `Delay.exactly(2s)` is exact for every child. It and its parent have the kinds that its trigger names. It has its parent's root and the next generation, and is attempt 1.
 - A spontaneous event has its source's kind, is attempt 1, and starts its own burst.
-- No spontaneous event falls where the pieces that you gave its source are zero, nor before the start, nor after pieces that don't repeat. `rate.at` is zero at just those times, and a list of pieces is refused just when it breaks the limits in NOTES.md.
+- No spontaneous event falls where the pieces that you gave its source are zero, nor before the start, nor after pieces that don't repeat. This is checked for every arrival, and a run would panic sooner than break it.
+- `rate.at` is zero at just those times. A list of pieces is refused just when it breaks the limits in NOTES.md.
 - Reading in several windows gives exactly the same events as reading once, and leaves the run in the same state.
-
-These hold with policies too, where a retry is a child. They say that every event that comes is right. It's also proved that a run never ends while an arrival, a child or a retry is waiting, but that every arrival and provoked child that should come is scheduled is only tested.
+- A run never ends while an event that it has scheduled is waiting.
 
 **Failures and retries**
-- Only a failed attempt with retries left is retried, and never twice. Its retry comes within that delay's bounds, names it and its policy, and has its kind and root, and the next generation and attempt.
-- Each such attempt has been retried once the run ends or passes that delay's upper bound, unless that bound reaches the end of time. An exponential delay has no upper bound, so there it's only tested that the retry comes.
-- Under a policy that keeps trying, every failed attempt has retries left, and its delay is the last one once the list has run out. An attempt that succeeds is never retried.
+- Only a failed attempt with retries left is retried, and never twice. Its retry comes within that delay's bounds, and names the attempt and its policy. It has the same kind and root, and the next generation and attempt number.
+- That retry does come, unless time could end first. An exponential delay can be any length, so there it's only tested that the retry comes.
+- A client that keeps trying never runs out of retries. After its listed delays, it uses the last one again.
 - Nothing fails without a policy, or where the pieces that you gave its chance are zero. Everything fails in a piece that's 1 throughout. That a slope down from 1 is exactly 1 at its first instant is only tested.
 - A failed attempt never sets off a success-only trigger.
 - A chance is refused just when a height isn't from 0 to 1, or its pieces break a rate's limits. No Model has two policies for one kind, or one that keeps trying with no delays.
-- A policy that keeps trying is refused if its cycle's pieces are all 1 throughout, or if any piece is and its last delay is always 0s. Refusing the other clients that might never get through, and accepting the rest, is only tested.
+- A policy that keeps trying is refused if it might never get through. Two cases are proved: its chance stays at 1 forever, or its last delay is 0s and some piece is 1 throughout. The others, such as a delay that keeps in step with a repeating outage, are only tested.
 
 **Feedback**
-- No Model has a group of kinds in which each provokes, on average, one or more events of the group. That covers a page that provokes 1.5 pages, two triggers of 0.6 that add up, and a ring of strengths of 1. It holds both of the plain strengths, and with retries counted as above.
-- More generally, every Model's kinds can be given levels and weights, such that no trigger with any strength leads up a level, and each event outweighs the children that it and its retries expect on its own level. That also covers a loop of unequal strengths, such as 50 and 1/40.
 
-Both hold because `Model(…)` checks the weights against your own triggers, on every call, and accepts nothing that fails. The proof is that the check is right and can't be skipped. It works in floats. Its sums are proved to round up, so no strength is lost among many, and it leaves 5 parts in ten billion to spare for the rounding of each term. That such weights make every burst die out is a standard theorem, which src/weights.stet explains but doesn't prove. For a policy, it's proved that no piece is above p, and that retries never make a trigger count for less. That the factor is 1 + p + … + pⁿ, or 1 / (1 - p) if it keeps trying, is only tested.
+Feedback that would grow forever is refused. `Model(…)` checks your own triggers on every call, and it's proved that the check can't be skipped, and that a Model that passes keeps these rules:
+- It has no group of kinds whose strengths say that each provokes one or more events of the group. That rules out a page that provokes 1.5 pages, two triggers of 0.6 that add up, and a ring of strengths of 1.
+- The kinds in any loop can be given weights, so that each event outweighs the children that it expects in that loop. That also rules out a loop of unequal strengths, such as 50 and 1/40.
+- Rounding can't hide a small strength among many others.
+
+The last step, from such weights to every burst dying out, is a standard theorem. src/weights.stet explains it but doesn't prove it.
+
+With retries, it's proved only that they never make a trigger count for less, and that no piece of the chance is above p. That they make it count for enough, by the factor 1 + p + … + pⁿ or 1 / (1 - p), is only tested.
 
 **Expected numbers**
 - `expected_spontaneous` adds up `rate.expected` times the mean batch size, for every source of the kind. Those two numbers are only tested.
@@ -174,10 +181,11 @@ Both hold because `Model(…)` checks the weights against your own triggers, on 
 ## What's only tested
 - The height of `rate.at` where it isn't zero, and that the expected numbers are the area under it.
 - The traffic has the right amount and shape: the counts, gaps, batch sizes, broods and delays, including their tails and the edges of what's accepted. It's also compared with a textbook simulation of a Hawkes process.
-- Sources are independent of each other and of the children, and adding to a model leaves its earlier sources' events as they were.
+- Sources are independent of each other and of the children, and adding to a model leaves the times of its earlier sources' events as they were. Which of them fail may change.
 - Attempts fail independently, as often as a chance between 0 and 1 says, and a retry's wait is spread as its delay says. A failed attempt sets off its other triggers at full strength, and policies leave the spontaneous times as they were.
 - A model without policies gives the runs that it gave before there were any, and one whose policies give up gives those that it gave before any could keep trying.
-- Each use of a last delay draws its own wait. Which policies are refused as endless is compared with following a client from every microsecond of small random chances.
+- Each use of a last delay draws its own wait.
+- A policy that keeps trying is accepted if its clients can always get through. That's compared with following a client from every microsecond of small random chances.
 - No pileup is cut short. Whole runs are counted to beyond generation 1,000, and with hundreds of thousands of children waiting.
 - Feedback that dies out is accepted, and a refusal names kinds that really do run away. Both are compared with an exact answer on random models of three kinds. Larger loops, of up to 10,000 kinds, are tried on each side of breaking even.
-- The package's own checks never panic. For example, a run would panic sooner than place an arrival in a piece that's silent, and `Model(…)` would if it had grouped the loops wrongly.
+- The package's own checks never panic. For example, `Model(…)` would panic if it had grouped the loops wrongly.
