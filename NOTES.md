@@ -1,9 +1,5 @@
 # Notes
 
-## Open questions
-- **Should a policy that keeps trying be refused if it might never get through?** The ticket doesn't say, and rule 5 outranks it, so it's refused. Each failure there breeds exactly one more, so a steady source's traffic would rise without limit, or with a last delay of 0s a read would never return. The three ways are under "Other rules".
-- **Should a loop through clients that keep trying be allowed if their outage ends?** It's refused at any strength, unless their trigger is success-only, since an outage is still judged as if it never ended. Judging it by its real length would accept more, but would have to change for unmarked policies too.
-
 ## Rules that always hold
 1. Events come out in time order.
 2. A child never comes before its parent, and its wait is within its delay's bounds.
@@ -33,5 +29,5 @@ A retry is a child, and rules 1 to 5 hold with retry policies too, including tho
 - Feedback is refused if making every strength larger by one part in a billion would let it break even, so that strengths such as 0.7, 0.2 and 0.1 count as 1. That margin widens for a kind with over a million triggers in one loop, to cover rounding. A loop whose mean burst is too large for a float may be refused too.
 - A runaway loop is refused even if no source feeds it. The refusal names one group of kinds that all lead to each other, in the order that the triggers first name them.
 - A policy that keeps trying uses its last delay again for each further failure, and draws a new wait each time. It's refused if it has no delays.
-- In a loop, such a policy's triggers count at their strength times 1 / (1 - p), where p is its greatest height. If p is 1, a loop through any of them is refused. Success-only triggers count at their plain strength.
-- Such a policy is also refused if there's a time from which its last delay only ever leads to a chance of exactly 1. That's so if the chance stays at 1 forever, if the last delay is always 0s and the chance is ever 1, or if the last delay is exact and keeps in step with an outage that repeats. It's refused even if no source or earlier delay would bring an attempt to that time.
+- In a loop, an outage is judged as if it never ended. So such a policy's triggers count at their strength times 1 / (1 - p), where p is its greatest height. If p is 1, a loop through any of them is refused. Success-only triggers count at their plain strength.
+- Such a policy is also refused if it might never get through, which is when there's a time from which its last delay only ever leads to a chance of exactly 1. That's so if the chance stays at 1 forever, if the last delay is always 0s and the chance is ever 1, or if the last delay is exact and keeps in step with an outage that repeats. It's refused even if no source or earlier delay would bring an attempt to that time.
