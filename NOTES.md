@@ -10,6 +10,7 @@
 7. A failed attempt with retries left is retried exactly once, within that delay's bounds, unless time ends first. No other attempt is retried. Under a policy that keeps trying, every failed attempt has retries left.
 8. Nothing fails where its chance is 0, everything fails where it's 1, and a failed attempt never sets off a success-only trigger.
 9. A model with no policy that keeps trying gives the same events for a seed as it did before there were any.
+10. A tool, a web page, a library for other languages or a package that imports this one can be released, whether its kinds are Texts, variants or Ints.
 
 A retry is a child, and rules 1 to 5 hold with retry policies too, including those that keep trying.
 

@@ -141,7 +141,7 @@ A run keeps only the next event of each source, the next child of each parent an
 A loop of many kinds with a few triggers each is checked a generation at a time, which takes about 10 ms for a site of 10,000 pages. If n generations don't settle a loop of n kinds, as when it nearly breaks even, or if it has very many triggers, checking it takes n² memory and up to n³ time. That's 0.3 s for 1,000 kinds, and over a minute and 1.5 GB for 10,000. For 100,000 it needs more memory than most machines have. No loop is refused just for its number of kinds.
 
 ## What's proved
-These rules hold for every model and all random numbers, and a retry counts as a child. They're proved with Int as the kind, and the laws about whole runs are in src/proved.stet.
+These rules hold for every model and all random numbers, and a retry counts as a child. They're proved with Int as the kind, and the laws about whole runs are in src/proved.stet. A run works on numbers that stand for your kinds, so it's the same code whatever their type.
 
 They limit which events can come, and don't say how many do. That a run has as many arrivals, children and failures as you asked for is only tested.
 

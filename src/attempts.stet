@@ -141,6 +141,17 @@ internal spec fn is_owed<Kind: Owned + Key>(
   retries == 1 or (retries == 0 and delay.can_outlast_time(event.time))
 }
 
+// Whether this event's delay allows a retry at or after the run's next time.
+internal spec fn is_still_due<Kind: Owned + Key>(
+  event: Event<Kind>,
+  policies: [Policy<Kind>],
+  next_time: Duration?,
+) -> Bool {
+  next_time is some(next)
+    and retry_delay(event, policies) is some(delay)
+    and any due: Duration { due >= next and delay.allows(due - event.time) }
+}
+
 // Whether this event could have this retry.
 spec fn Retry.belongs_to<Kind: Owned + Key>(
   self,

@@ -29,6 +29,19 @@ pub fn Event.parent(self) -> Int? {
   }
 }
 
+internal fn Event.with_kind<Kind: Owned, Other: Owned>(self, take kind: Other) -> Event<Other> {
+  Event {
+    id: @id,
+    time: @time,
+    kind,
+    cause: @cause,
+    root: @root,
+    generation: @generation,
+    attempt: @attempt,
+    failed: @failed,
+  }
+}
+
 // An event's place in a run's order. Within one microsecond, spontaneous events come first, in the
 // order of their sources, and then children, in the order of their parents.
 internal spec fn Event.place(self) -> (Duration, Int, Int) {

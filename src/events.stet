@@ -1,103 +1,76 @@
-// One run of a model, which makes each event when it's asked for.
+// One run of a model, as its user reads it. The run itself only knows each kind by a number.
+//
+// An importer's release proves the guards in generic code again, for its own kind. In a page or a
+// library, it won't use claims for those that a trait's generic `next` can reach. So `next` leaves
+// all of its work to a Run, which isn't generic.
 
 import random
 
-import ./attempts { Attempts, has_possible_outcome, is_owed, is_retry_of }
+import ./attempts { is_owed, is_still_due, retry_delay }
 import ./event { Event }
-import ./policy { Policy }
-import ./source { Arrivals, Source, can_arrive }
-import ./span { end_of_time }
-import ./trigger { Children, Trigger, is_child_of }
+import ./policy { Policy, policy_index }
+import ./run { Run, waiting_retry_is_due }
+import ./source { Source }
+import ./trigger { Trigger }
 
 // A copy goes on to give the same events as the original.
-pub type Events<Kind: Owned + Copy + Key> {
-  arrivals: Arrivals<Kind>,
-  children: Children<Kind>,
-  attempts: Attempts<Kind>,
-  next_id: Int,
-}
-  claim @next_id >= 0 and @children.parents_precede(@next_id)
-  claim @attempts.history.size == @next_id and identical(@attempts.history, @children.history)
+pub type Events<Kind: Owned + Copy + Key> { run: Run, kinds: List<Kind> }
+  where run.kind_count == kinds.size
 
 internal fn Events.new(
-  take sources: List<Source<Kind>>,
-  take triggers: List<Trigger<Kind>>,
-  take policies: List<Policy<Kind>>,
+  sources: [Source<Kind>],
+  triggers: [Trigger<Kind>],
+  policies: [Policy<Kind>],
   edit rng: random.Rng,
 ) -> Events<Kind> {
-  claim result.has_read(old sources, old triggers, old policies, [])
+  claim result.has_read(sources, triggers, policies, [])
 
-  // The children's seed is taken first, so that it doesn't depend on the number of sources.
-  // Attempts use another stream of it, since taking one more number would change every later seed.
-  seed = rng.next()
-  children = Children.new(triggers, random.new(seed))
-  attempts = Attempts.new(policies, random.stream(seed, 1))
-  Events { arrivals: Arrivals.new(sources, edit rng), children, attempts, next_id: 0 }
+  kinds = kinds_named(sources, triggers, policies)
+  run = Run(
+    sources.map(it => it.with_kind(number_of(it.kind, kinds))),
+    triggers.map(it => it.with_kinds(number_of(it.parent, kinds), number_of(it.child, kinds))),
+    policies.map(it => it.with_kind(number_of(it.kind, kinds))),
+    kinds.size,
+    edit rng,
+  )
+
+  Events { run, kinds: kinds.keys() }
+}
+
+fn kinds_named<Kind: Owned + Copy + Key>(
+  sources: [Source<Kind>],
+  triggers: [Trigger<Kind>],
+  policies: [Policy<Kind>],
+) -> Set<Kind> {
+  claim every source in sources { result.has(source.kind) }
+  claim every trigger in triggers { result.has(trigger.parent) and result.has(trigger.child) }
+  claim every policy in policies { result.has(policy.kind) }
+
+  var kinds = Set<Kind>()
+  for source in sources { kinds.add(source.kind) }
+  for trigger in triggers {
+    kinds.add(trigger.parent)
+    kinds.add(trigger.child)
+  }
+
+  for policy in policies { kinds.add(policy.kind) }
+  kinds
+}
+
+fn number_of<Kind: Owned + Copy + Key>(kind: Kind, kinds: Set<Kind>) -> Size {
+  proved require kinds.has(kind)
+
+  kinds.position(kind) else never
 }
 
 // The time of the next event, or none if there will be no more.
-pub fn Events.next_time(self) -> Duration? {
-  // A run never ends while an arrival, a child or a retry is waiting.
-  claim (result is none) == (@arrivals.is_empty() and @children.is_empty() and @attempts.is_empty())
-
-  time = min(@arrivals.next_time(), min(@children.next_time(), @attempts.next_time()))
-  if time < end_of_time { time } else { none }
-}
+pub fn Events.next_time(self) -> Duration? { @run.next_time() }
 
 pub Events<Kind: Owned + Copy + Key> is Iterator {
   // Returns the next event, or none if there will be no more.
   fn next(edit self) -> Event<Kind>? {
-    claim result?.time == (old self).next_time()
-    claim identical(@arrivals.sources, old @arrivals.sources)
-    claim identical(@children.triggers, old @children.triggers)
-    claim identical(@attempts.policies, old @attempts.policies)
-    claim if result is some(event) {
-      event.id == old @next_id
-        and @next_id == event.id + 1
-        and @has_none_before(event.time)
-        and has_possible_cause(@arrivals.sources, event)
-    } else {
-      identical(self, old self)
-    }
-
-    // Each event follows from the model and the earlier events, and then gets to provoke others.
-    claim if result is some(event) {
-      has_true_story(
-        @arrivals.sources,
-        @children.triggers,
-        @attempts.policies.all,
-        old @children.history,
-        event,
-      ) and identical(@children.history, old @children.history + [event])
-    }
-
-    claim if result is some(event) { has_possible_outcome(event, @attempts.policies.all) }
-
-    // A retry that's waiting is never lost or repeated, and the new event gets the one it's owed.
-    claim if (old self).keeps_retries() { @keeps_retries() }
-
-    // Each event is the first in order of all that were waiting, and puts nothing ahead of itself.
-    claim if result is some(event) {
-      (event.place() == (old @arrivals).next_place()
-          or event.place() == (old @children).next_place()
-          or event.place() == (old @attempts).next_place())
-        and @has_none_ahead_of(event)
-    }
-
-    time = try @next_time()
-    var event = if @arrivals.next_time() == time {
-      @arrivals.pop(@next_id)
-    } else if @children.next_place() <= @attempts.next_place() {
-      @children.pop(@next_id)
-    } else {
-      @attempts.pop(@next_id)
-    }
-
-    @next_id += 1
-    event.failed = @attempts.draw_failure(event)
-    @attempts.schedule_retry(event)
-    @children.provoke(event)
-    event
+    event = try @run.next()
+    event.with_kind(@kinds[event.kind])
   }
 }
 
@@ -137,67 +110,45 @@ internal spec fn Events.has_read(
   policies: [Policy<Kind>],
   seen: [Event<Kind>],
 ) -> Bool {
-  identical(@arrivals.sources, sources)
-    and identical(@children.triggers, triggers)
-    and identical(@attempts.policies.all, policies)
-    and identical(@children.history, seen)
-    and @next_id == seen.size
-    and @keeps_retries()
-    and every event in seen { @has_none_before(event.time) and @has_none_ahead_of(event) }
+  @is_run_of(sources, triggers, policies)
+    and @run.is_on_course()
+    and @run.history().size == seen.size
+    and (every i, it in @run.history() {
+      @kinds.get(it.kind) is some(kind) and identical(it.with_kind(kind), seen[i])
+    })
+    and every id: Int {
+      @run.history().count(it => it.retries(id)) == seen.count(it => it.retries(id))
+    }
 }
 
-// Whether each event so far has the retry that it's owed, which has either come or is waiting.
-internal spec fn Events.keeps_retries(self) -> Bool {
-  seen = @attempts.history
-  every id, event in seen {
-    is_owed(
-      seen.count(other => other.retries(id)) + @attempts.waiting_for(id),
-      event,
-      @attempts.policies.all,
-    ) and if event.cause is :retry(parent, _) { parent < id }
-  }
+// Whether the run's lists are these, but for the numbers that stand for their kinds.
+spec fn Events.is_run_of(
+  self,
+  sources: [Source<Kind>],
+  triggers: [Trigger<Kind>],
+  policies: [Policy<Kind>],
+) -> Bool {
+  @run.sources().size == sources.size
+    and @run.triggers().size == triggers.size
+    and @run.policies().size == policies.size
+    and (every i, it in @run.sources() {
+      @kinds.get(it.kind) is some(kind) and identical(it.with_kind(kind), sources[i])
+    })
+    and (every i, it in @run.triggers() {
+      @kinds.get(it.parent) is some(parent)
+        and @kinds.get(it.child) is some(child)
+        and identical(it.with_kinds(parent, child), triggers[i])
+    })
+    and (every i, it in @run.policies() {
+      @kinds.get(it.kind) is some(kind) and identical(it.with_kind(kind), policies[i])
+    })
+    and every number, kind in @kinds {
+      policy_index(number, @run.policies()) == policy_index(kind, policies)
+    }
 }
 
 internal spec fn Events.has_none_before(self, end: Duration) -> Bool {
   if @next_time() is some(time) { time >= end } else { true }
-}
-
-internal spec fn Events.has_none_ahead_of(self, event: Event<Kind>) -> Bool {
-  event.place() <= @arrivals.next_place()
-    and event.place() <= @children.next_place()
-    and event.place() <= @attempts.next_place()
-}
-
-// A spontaneous event's source has a rate above zero at its time, and a child's parent has a lower
-// id than its own.
-internal spec fn has_possible_cause<Kind: Owned>(
-  sources: [Source<Kind>],
-  event: Event<Kind>,
-) -> Bool {
-  match event.cause {
-    :spontaneous(source) => can_arrive(sources, source, event.time)
-    :provoked(parent, _) | :retry(parent, _) => 0 <= parent < event.id
-  }
-}
-
-// A spontaneous event has its source's kind and starts a burst, and any other is the child of an
-// earlier one.
-internal spec fn has_true_story<Kind: Owned + Key>(
-  sources: [Source<Kind>],
-  triggers: [Trigger<Kind>],
-  policies: [Policy<Kind>],
-  earlier: [Event<Kind>],
-  event: Event<Kind>,
-) -> Bool {
-  match event.cause {
-    :spontaneous(source) => source < sources.size
-      and event.kind == sources[source].kind
-      and event.root == event.id
-      and event.generation == 0
-      and event.attempt == 1
-    :provoked(_, _) => any parent in earlier { is_child_of(event, parent, triggers) }
-    :retry(_, _) => any parent in earlier { is_retry_of(event, parent, policies) }
-  }
 }
 
 // One call of `next`, on a copy, since a claim can't edit anything.
@@ -219,4 +170,24 @@ internal spec fn Events.nth(self, index: Int) -> Event<Kind>? { (try (try @after
 internal spec fn Events.leads_to(self, seen: [Event<Kind>], rest: Events<Kind>) -> Bool {
   identical(@after(seen.size), some(rest))
     and every i, event in seen { identical(@nth(i), some(event)) }
+}
+
+// An event has had the retry that it's owed, or there's still time for it. Numbering its kind
+// doesn't change what that is.
+internal proof fn retry_is_not_lost(
+  events: Events<Int>,
+  sources: [Source<Int>],
+  triggers: [Trigger<Int>],
+  policies: [Policy<Int>],
+  seen: [Event<Int>],
+  id: Int,
+) {
+  require events.has_read(sources, triggers, policies, seen), 0 <= id < seen.size
+
+  claim is_owed(seen.count(other => other.retries(id)), seen[id], policies)
+    or is_still_due(seen[id], policies, events.next_time())
+
+  run = events.run
+  waiting_retry_is_due(run, id)
+  prove retry_delay(run.history()[id], run.policies()) == retry_delay(seen[id], policies)
 }

@@ -13,6 +13,10 @@ pub data Policy<Kind: Owned> {
   keep_trying: Bool = false,  // If so, the last delay is used again until an attempt succeeds.
 }
 
+internal fn Policy.with_kind<Kind: Owned, Other: Owned>(self, take kind: Other) -> Policy<Other> {
+  Policy { kind, chance: @chance, delays: @delays, keep_trying: @keep_trying }
+}
+
 // The delay that follows this attempt's failure, or none if the client gives up.
 internal fn Policy.delay_after(self, attempt: Int) -> Delay? {
   require attempt >= 1

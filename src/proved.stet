@@ -1,11 +1,11 @@
 // Laws about whole runs. This file is only here for its proofs, and users can't import it.
 import random
 
-import ./attempts { has_possible_outcome, is_owed, is_retry_of, retry_delay }
+import ./attempts { has_possible_outcome, is_owed, is_retry_of, is_still_due, retry_delay }
 import ./chance { Chance }
 import ./delay { Delay }
 import ./event { Event }
-import ./events { Events }
+import ./events { Events, retry_is_not_lost }
 import ./model { Model }
 import ./pieces { is_busy, is_certain, is_dead_end }
 import ./rate { Rate }
@@ -115,6 +115,13 @@ pub fn retries_in_first_events(
     invariant events.has_read(model.sources, model.triggers, model.policies, so_far)
 
     so_far.push(events.next() else break)
+  }
+
+  prove every id, event in so_far {
+    is_owed(so_far.count(other => other.retries(id)), event, model.policies)
+      or is_still_due(event, model.policies, events.next_time())
+  } by {
+    retry_is_not_lost(events, model.sources, model.triggers, model.policies, so_far, id)
   }
 
   (so_far, events.next_time())

@@ -11,6 +11,10 @@ import ./span { end_of_time }
 // Brings events of one kind at random, in batches that arrive at the given rate.
 pub data Source<Kind: Owned> { kind: Kind, rate: Rate, batch: Batch = Batch.single() }
 
+internal fn Source.with_kind<Kind: Owned, Other: Owned>(self, take kind: Other) -> Source<Other> {
+  Source { kind, rate: @rate, batch: @batch }
+}
+
 // Each source has its own generator, so that a change to the rest of the model leaves its arrivals
 // as they were.
 type Cursor {

@@ -21,6 +21,14 @@ pub data Trigger<Kind: Owned> {
   on_success_only: Bool = false,  // Otherwise a parent that fails sets it off too.
 }
 
+internal fn Trigger.with_kinds<Kind: Owned, Other: Owned>(
+  self,
+  take parent: Other,
+  take child: Other,
+) -> Trigger<Other> {
+  Trigger { parent, child, strength: @strength, delay: @delay, on_success_only: @on_success_only }
+}
+
 // What a child inherits.
 type Parent { id: Int, time: Duration, root: Int, generation: Int } where 0 <= generation <= id
 
