@@ -11,13 +11,13 @@ import ./span { end_of_time }
 type Retry { time: Duration, parent: Int, policy: Size, root: Int, generation: Int, attempt: Int }
   where 0 <= generation <= parent and attempt >= 2
 
-internal type Attempts<Kind: Owned + Copy + Key> {
-  internal readonly policies: Policies<Kind>,
+internal type Attempts {
+  internal readonly policies: Policies<Int>,
   rng: random.Rng,
   queue: Heap<Retry>,
 
   // Every event that has had its chance of a retry. Only the proofs keep this.
-  internal readonly history: ProofOnly<List<Event<Kind>>> = proof_only([]),
+  internal readonly history: ProofOnly<List<Event<Int>>> = proof_only([]),
 }
   claim is_heap(@queue.items(), is_earlier)
   claim every retry in @queue.items() {
@@ -27,10 +27,7 @@ internal type Attempts<Kind: Owned + Copy + Key> {
     @history.get(retry.parent) is some(parent) and retry.belongs_to(parent, @policies.all)
   }
 
-internal fn Attempts.new(
-  take policies: List<Policy<Kind>>,
-  take rng: random.Rng,
-) -> Attempts<Kind> {
+internal fn Attempts.new(take policies: List<Policy<Int>>, take rng: random.Rng) -> Attempts {
   claim identical(result.policies.all, old policies) and result.history.size == 0
 
   Attempts { policies: Policies(policies), rng, queue: Heap() }
@@ -45,7 +42,7 @@ internal fn Attempts.next_place(self) -> (Duration, Int, Int) {
 }
 
 // Decides whether an event fails.
-internal fn Attempts.draw_failure(edit self, event: Event<Kind>) -> Bool {
+internal fn Attempts.draw_failure(edit self, event: Event<Int>) -> Bool {
   claim has_possible_outcome(Event { ..event, failed: result }, @policies.all)
   claim identical(@policies, old @policies) and identical(@history, old @history)
   claim identical(@queue, old @queue)
@@ -55,7 +52,7 @@ internal fn Attempts.draw_failure(edit self, event: Event<Kind>) -> Bool {
 }
 
 // Schedules an event's retry, if it failed and has any left.
-internal fn Attempts.schedule_retry(edit self, event: Event<Kind>) {
+internal fn Attempts.schedule_retry(edit self, event: Event<Int>) {
   proved require event.id == @history.size and 0 <= event.generation <= event.id
   proved require event.attempt >= 1
 
@@ -90,7 +87,7 @@ internal fn Attempts.schedule_retry(edit self, event: Event<Kind>) {
 }
 
 // Uses up the next retry, and returns it with this id.
-internal fn Attempts.pop(edit self, id: Int) -> Event<Kind> {
+internal fn Attempts.pop(edit self, id: Int) -> Event<Int> {
   require @next_time() < end_of_time
   proved require id == @history.size
 
@@ -116,10 +113,7 @@ fn is_earlier(a: Retry, b: Retry) -> Bool { (a.time, a.parent) < (b.time, b.pare
 internal spec fn Attempts.is_empty(self) -> Bool { @queue.items().is_empty() }
 
 // Only an event whose chance is above 0 fails, and none whose chance is 1 succeeds.
-internal spec fn has_possible_outcome<Kind: Owned + Key>(
-  event: Event<Kind>,
-  policies: [Policy<Kind>],
-) -> Bool {
+internal spec fn has_possible_outcome(event: Event<Int>, policies: [Policy<Int>]) -> Bool {
   index = policy_index(event.kind, policies) else return not event.failed
   chance = policies[index].chance.at(event.time)
   if event.failed { chance > 0.0 } else { chance != 1.0 }
@@ -132,19 +126,15 @@ internal spec fn Attempts.waiting_for(self, id: Int) -> Int {
 
 // Whether an event should have this many retries. That's one for a failure that has any left,
 // though it may be none if its delay can reach the end of time.
-internal spec fn is_owed<Kind: Owned + Key>(
-  retries: Int,
-  event: Event<Kind>,
-  policies: [Policy<Kind>],
-) -> Bool {
+internal spec fn is_owed(retries: Int, event: Event<Int>, policies: [Policy<Int>]) -> Bool {
   delay = retry_delay(event, policies) else return retries == 0
   retries == 1 or (retries == 0 and delay.can_outlast_time(event.time))
 }
 
 // Whether this event's delay allows a retry at or after the run's next time.
-internal spec fn is_still_due<Kind: Owned + Key>(
-  event: Event<Kind>,
-  policies: [Policy<Kind>],
+internal spec fn is_still_due(
+  event: Event<Int>,
+  policies: [Policy<Int>],
   next_time: Duration?,
 ) -> Bool {
   next_time is some(next)
@@ -153,11 +143,7 @@ internal spec fn is_still_due<Kind: Owned + Key>(
 }
 
 // Whether this event could have this retry.
-spec fn Retry.belongs_to<Kind: Owned + Key>(
-  self,
-  event: Event<Kind>,
-  policies: [Policy<Kind>],
-) -> Bool {
+spec fn Retry.belongs_to(self, event: Event<Int>, policies: [Policy<Int>]) -> Bool {
   (@parent, @root) == (event.id, event.root)
     and @generation == event.generation
     and @attempt == event.attempt + 1
@@ -167,10 +153,7 @@ spec fn Retry.belongs_to<Kind: Owned + Key>(
 }
 
 // The delay before this event's retry, or none if it didn't fail or has no retries left.
-internal spec fn retry_delay<Kind: Owned + Key>(
-  event: Event<Kind>,
-  policies: [Policy<Kind>],
-) -> Delay? {
+internal spec fn retry_delay(event: Event<Int>, policies: [Policy<Int>]) -> Delay? {
   if not event.failed { return none }
   policy = policies[try policy_index(event.kind, policies)]
   if policy.delays.get(event.attempt - 1) is some(listed) { return listed }
@@ -179,10 +162,10 @@ internal spec fn retry_delay<Kind: Owned + Key>(
 
 // Whether a retry names this parent and its kind's policy, continues its burst as its next attempt,
 // and comes within the bounds of the delay that it was owed.
-internal spec fn is_retry_of<Kind: Owned + Key>(
-  retry: Event<Kind>,
-  parent: Event<Kind>,
-  policies: [Policy<Kind>],
+internal spec fn is_retry_of(
+  retry: Event<Int>,
+  parent: Event<Int>,
+  policies: [Policy<Int>],
 ) -> Bool {
   retry.cause is :retry(id, index)
     and id == parent.id

@@ -10,9 +10,9 @@ import ./span { end_of_time }
 import ./trigger { Children, Trigger, is_child_of }
 
 internal type Run {
-  arrivals: Arrivals<Int>,
-  children: Children<Int>,
-  attempts: Attempts<Int>,
+  arrivals: Arrivals,
+  children: Children,
+  attempts: Attempts,
   next_id: Int,
   internal readonly kind_count: Size,
 }

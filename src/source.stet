@@ -26,8 +26,8 @@ type Cursor {
 // The next arrival of a source.
 type Due { time: Duration, source: Size }
 
-internal type Arrivals<Kind: Owned + Copy> {
-  internal readonly sources: List<Source<Kind>>,
+internal type Arrivals {
+  internal readonly sources: List<Source<Int>>,
   cursors: List<Cursor>,
   queue: Heap<Due>,
 }
@@ -35,7 +35,7 @@ internal type Arrivals<Kind: Owned + Copy> {
   claim is_heap(@queue.items(), is_earlier)
   claim every due in @queue.items() { can_arrive(@sources, due.source, due.time) }
 
-internal fn Arrivals.new(take sources: List<Source<Kind>>, edit rng: random.Rng) -> Arrivals<Kind> {
+internal fn Arrivals.new(take sources: List<Source<Int>>, edit rng: random.Rng) -> Arrivals {
   claim identical(result.sources, old sources)
 
   var cursors = List<Cursor>(), queue = Heap<Due>()
@@ -55,7 +55,7 @@ internal fn Arrivals.new(take sources: List<Source<Kind>>, edit rng: random.Rng)
 internal fn Arrivals.next_time(self) -> Duration { @queue.peek()?.time else end_of_time }
 
 // Uses up the next event, and returns it with this id.
-internal fn Arrivals.pop(edit self, id: Int) -> Event<Kind> {
+internal fn Arrivals.pop(edit self, id: Int) -> Event<Int> {
   require @next_time() < end_of_time
 
   claim result.id == id and result.time == (old self).next_time()
@@ -100,10 +100,6 @@ internal spec fn Arrivals.next_place(self) -> (Duration, Int, Int) {
 }
 
 // Whether there's such a source, and its rate is above zero at this time.
-internal spec fn can_arrive<Kind: Owned>(
-  sources: [Source<Kind>],
-  source: Int,
-  time: Duration,
-) -> Bool {
+internal spec fn can_arrive(sources: [Source<Int>], source: Int, time: Duration) -> Bool {
   0 <= source < sources.size and 0s <= time < end_of_time and sources[source].rate.at(time) > 0.0
 }

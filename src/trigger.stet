@@ -43,17 +43,17 @@ type Stretch { trigger: Size, start: F64, end: F64 }
 // left out, or a huge strength would round away those that follow it.
 const longest_stretch = 64.0
 
-internal type Children<Kind: Owned + Copy + Key> {
-  internal readonly triggers: List<Trigger<Kind>>,
-  triggers_by_parent: Map<Kind, List<Stretch>>,
+internal type Children {
+  internal readonly triggers: List<Trigger<Int>>,
+  triggers_by_parent: Map<Int, List<Stretch>>,
 
   // The same without those that need a success, if there are any, so a failure needn't skip them.
-  triggers_by_failed_parent: Map<Kind, List<Stretch>>?,
+  triggers_by_failed_parent: Map<Int, List<Stretch>>?,
   rng: random.Rng,
   queue: Heap<Brood>,
 
   // Every event that has had its chance to provoke. Only the proofs keep this.
-  internal readonly history: ProofOnly<List<Event<Kind>>> = proof_only([]),
+  internal readonly history: ProofOnly<List<Event<Int>>> = proof_only([]),
 }
   claim lists_triggers(@triggers_by_parent, @triggers, failed: false)
   claim lists_triggers(@triggers_by_failed_parent else @triggers_by_parent, @triggers, failed: true)
@@ -65,10 +65,7 @@ internal type Children<Kind: Owned + Copy + Key> {
     any parent in @history { brood.belongs_to(parent, @triggers) }
   }
 
-internal fn Children.new(
-  take triggers: List<Trigger<Kind>>,
-  take rng: random.Rng,
-) -> Children<Kind> {
+internal fn Children.new(take triggers: List<Trigger<Int>>, take rng: random.Rng) -> Children {
   claim result.parents_precede(0)
   claim identical(result.triggers, old triggers) and result.history.size == 0
 
@@ -83,13 +80,10 @@ internal fn Children.new(
 }
 
 // The stretches of the triggers that each kind sets off when it fails, or when it doesn't.
-fn lay_out<Kind: Owned + Copy + Key>(
-  triggers: [Trigger<Kind>],
-  failed: Bool,
-) -> Map<Kind, List<Stretch>> {
+fn lay_out(triggers: [Trigger<Int>], failed: Bool) -> Map<Int, List<Stretch>> {
   claim lists_triggers(result, triggers, failed)
 
-  var triggers_by_parent = Map<Kind, List<Stretch>>()
+  var triggers_by_parent = Map<Int, List<Stretch>>()
   for index, trigger in triggers {
     if failed and trigger.on_success_only { continue }
     edit stretches = triggers_by_parent.get_or_insert(trigger.parent, [])
@@ -110,7 +104,7 @@ internal fn Children.next_place(self) -> (Duration, Int, Int) {
 }
 
 // Schedules the first child of each of an event's broods.
-internal fn Children.provoke(edit self, event: Event<Kind>) {
+internal fn Children.provoke(edit self, event: Event<Int>) {
   proved require 0 <= event.generation <= event.id
 
   claim @next_time() >= min((old self).next_time(), event.time)
@@ -149,7 +143,7 @@ internal fn Children.provoke(edit self, event: Event<Kind>) {
 }
 
 // Uses up the next child, and returns it with this id.
-internal fn Children.pop(edit self, id: Int) -> Event<Kind> {
+internal fn Children.pop(edit self, id: Int) -> Event<Int> {
   require @next_time() < end_of_time
   proved require @parents_precede(id)
 
@@ -200,9 +194,9 @@ internal spec fn Children.parents_precede(self, id: Int) -> Bool {
 }
 
 // Whether each kind has just the triggers that it sets off, so that `provoke` misses none.
-spec fn lists_triggers<Kind: Owned + Key>(
-  triggers_by_parent: Map<Kind, List<Stretch>>,
-  triggers: [Trigger<Kind>],
+spec fn lists_triggers(
+  triggers_by_parent: Map<Int, List<Stretch>>,
+  triggers: [Trigger<Int>],
   failed: Bool,
 ) -> Bool {
   (every kind, stretches in triggers_by_parent {
@@ -223,11 +217,7 @@ spec fn Trigger.is_set_off_by<Kind: Owned + Key>(self, kind: Kind, failed: Bool)
 }
 
 // Whether this event could have this brood.
-spec fn Brood.belongs_to<Kind: Owned + Key>(
-  self,
-  event: Event<Kind>,
-  triggers: [Trigger<Kind>],
-) -> Bool {
+spec fn Brood.belongs_to(self, event: Event<Int>, triggers: [Trigger<Int>]) -> Bool {
   (@parent.id, @parent.time, @parent.root, @parent.generation)
       == (event.id, event.time, event.root, event.generation)
     and @trigger < triggers.size
@@ -237,10 +227,10 @@ spec fn Brood.belongs_to<Kind: Owned + Key>(
 
 // Whether a child names this parent and continues its burst, and its trigger joins their kinds and
 // allows the time between them.
-internal spec fn is_child_of<Kind: Owned + Key>(
-  child: Event<Kind>,
-  parent: Event<Kind>,
-  triggers: [Trigger<Kind>],
+internal spec fn is_child_of(
+  child: Event<Int>,
+  parent: Event<Int>,
+  triggers: [Trigger<Int>],
 ) -> Bool {
   child.cause is :provoked(id, index)
     and id == parent.id

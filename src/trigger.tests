@@ -3,7 +3,7 @@ import random
 // The times of the children that one event provokes, from fixed random numbers.
 fn child_times(id: Int, root: Int, generation: Int) -> List<Duration> {
   triggers = [Trigger { parent: 0, child: 1, strength: 9.0, delay: Delay.exponential(1s) }]
-  var children = Children<Int>.new(triggers, random.new(1)), times = List<Duration>()
+  var children = Children.new(triggers, random.new(1)), times = List<Duration>()
   children.provoke(Event { id, time: 1s, kind: 0, cause: :provoked(0, 0), root, generation })
   while children.next_time() < end_of_time {
     child = children.pop(id + 1 + times.size)
