@@ -1,6 +1,8 @@
-#!/bin/sh
-# Ships each sort of importer, with each sort of kind. A page or a library asks more of the guards
-# in generic code than a tool does, and the package's own proofs don't show whether they'd pass.
+# Ships each sort of importer. A page or a library asks more of the guards in generic code than a
+# tool does, and the package's own proofs don't show whether they'd pass.
+#
+# The ship_*.sh scripts each give this a type of kind, and two of its values. One importer mustn't
+# try several types, since one that also uses Int can hide a fault.
 set -eu
 
 package=$PWD
@@ -8,10 +10,8 @@ work=$(mktemp -d)
 trap 'rm -rf "$work"' EXIT
 cd "$work"
 
-# Writes a module that calls all of the package's generic functions, so add any new one here. It's
-# given a type of kind, and two of its values.
-traffic() {
-  cat <<END
+# This calls all of the package's generic functions, so add any new one here.
+cat > traffic.stet <<END
 import load/arrivals { Chance, Delay, Model, Policy, Problem, Rate, Source, Trigger }
 import random
 
@@ -45,7 +45,6 @@ fn count(seed: Int) -> Int fails Problem {
   seen.count(event => event.kind == $3 and event.parent() is not none)
 }
 END
-}
 
 stet new page web
 (cd page && stet add "$package" load/arrivals)
@@ -74,16 +73,10 @@ import load/counts
 fn main() { Console.print("{counts.count_queries(7)}") }
 END
 
-ship() {
-  traffic "$@" | tee page/site/src/traffic.stet > counts/traffic.stet
-  (cd page && stet release)
-  (cd counts && stet release --lib python counts.stet -o ../python)
-  (cd counts && stet release --lib js counts.stet -o ../js)
-  (cd tool && stet add ../counts load/counts)
-  test "$(cd tool && stet run)" = 254
-}
-
-# Each kind is shipped by itself, since an importer that also uses Int can hide a fault.
-ship Text '"request"' '"query"'
-ship 'request | query' :request :query
-ship Int 0 1
+cp traffic.stet page/site/src
+cp traffic.stet counts
+(cd page && stet release)
+(cd counts && stet release --lib python counts.stet -o ../python)
+(cd counts && stet release --lib js counts.stet -o ../js)
+(cd tool && stet add ../counts load/counts)
+test "$(cd tool && stet run)" = 254

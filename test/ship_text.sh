@@ -1,0 +1,2 @@
+#!/bin/sh
+exec sh test/shipping.sh Text '"request"' '"query"'

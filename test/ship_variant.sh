@@ -1,0 +1,2 @@
+#!/bin/sh
+exec sh test/shipping.sh 'request | query' :request :query
