@@ -1,5 +1,5 @@
 // Which events fail.
-import arrivals { Batch, Chance, Delay, Model, Policy, Problem, Rate, Source, Trigger }
+import arrivals { Batch, Chance, Delay, Event, Model, Policy, Problem, Rate, Source, Trigger }
 import random
 
 import ./helpers { is_plausible }
@@ -108,4 +108,34 @@ test "two policies for one kind are refused" {
 test "a policy for a kind that nothing produces is accepted" {
   model = Model([requests(10.0, 10s)], policies: [failing(:query, Chance.constant(1.0))])
   expect run(model, seed: 5).list() == run(Model(model.sources), seed: 5).list()
+}
+
+fn first_seconds(model: Model<Call>) -> List<Event<Call>> {
+  var events = run(model, seed: 7)
+  events.until(10s)
+}
+
+test "a policy that never fails leaves another kind's failures as they were" {
+  rate = Rate.constant(10.0)
+  sources = [Source { kind: Call.request, rate }, Source { kind: Call.query, rate }]
+  delays: List<Delay> = [Delay.exactly(1s)]
+  flaky = Policy { ..failing(:request, Chance.constant(0.5)), delays }
+  healthy = each(
+    failing(:query, Chance.constant(0.0)),
+    failing(:query, Chance.once([])),
+    failing(:query, Chance.repeating([:slope(0.0, 0.0, 1s)])),
+    Policy { ..failing(:query, Chance.constant(0.0)), delays, keep_trying: true },
+  )
+
+  alone = first_seconds(Model(sources, [], [flaky]))
+  expect alone.size == 246 and alone.count(event => event.failed) == 69
+  expect alone.count(event => event.attempt > 1) == 43
+  expect first_seconds(Model(sources, [], [flaky, healthy])) == alone
+  expect first_seconds(Model(sources, [], [healthy, flaky])) == alone.map(event => {
+    if event.cause is :retry(parent, 0) {
+      Event { ..event, cause: :retry(parent, 1) }
+    } else {
+      event
+    }
+  })
 }
