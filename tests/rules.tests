@@ -144,6 +144,42 @@ test "just the failures that have retries left are retried, once, and in time" (
   }
 }
 
+// Each event, with the kind of a retry's policy in place of its index.
+fn story(model: Model<Kind>, seed: Int, end: Duration) -> List<(Event<Kind>, Kind?)> {
+  var events = run(model, seed)
+  events.until(end).map(event => match event.cause {
+    :retry(parent, index) =>
+      (Event { ..event, cause: :retry(parent, 0) }, some(model.policies[index].kind))
+    else => (event, none)
+  })
+}
+
+fn zero_pieces(edit rng: random.Rng, unit: Duration) -> List<Piece> {
+  List.filled_by(rng.below(3), _ => {
+    (zero, length) = ([0.0, -0.0][rng.below(2)], unit * rng.between(1, 5))
+    if rng.chance(0.5) { Piece.flat(zero, length) } else { Piece.slope(zero, 0.0, length) }
+  })
+}
+
+test "policies whose chance is always 0 change no event, wherever they're listed" (seed: Int) {
+  var rng = random.new(seed)
+  unit = each(1us, 1s)
+  for _ in 0..10 {
+    model = random_model(edit rng, unit)
+    var policies = copy model.policies
+    for kind in Kind.all {
+      if policies.any(policy => policy.kind == kind) { continue }
+      chance = Chance(zero_pieces(edit rng, unit), zero_pieces(edit rng, unit))
+      delays = random_policy(edit rng, kind, unit).delays
+      keep_trying = not delays.is_empty() and rng.chance(0.5)
+      policies.insert(rng.below(policies.size + 1), Policy { kind, chance, delays, keep_trying })
+
+      more = Model(model.sources, model.triggers, policies)
+      expect story(more, seed, unit * 40) == story(model, seed, unit * 40)
+    }
+  }
+}
+
 type End = Int where -2 <= it <= 40
 type Read = one | one_before(End) | window(End)
 

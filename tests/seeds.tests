@@ -60,3 +60,19 @@ test "a model whose policies give up gives the runs that it always has" {
     "87803057 visit spontaneous(0) 5000 1 true",
   ]
 }
+
+test "a model whose chances are 0 for only part of the time gives the runs that it always has" {
+  rate = Rate.constant(5.0)
+  sources = Kind.all.map(kind => Source { kind, rate })
+  delays: List<Delay> = [Delay.between(1s, 3s)]
+  policies: List<Policy<Kind>> = [
+    Policy { kind: :visit, chance: Chance.constant(0.5), delays, keep_trying: true },
+    Policy { kind: :click, chance: Chance.once([:flat(0.0, 60s), :flat(1.0, 30s)]), delays },
+    Policy { kind: :retry, chance: Chance([:flat(0.0, 1h)], [:slope(0.0, 5e-324, 1s)]) },
+  ]
+
+  var rng = random.new(7)
+  event = Model(sources, [], policies).events(edit rng).get(5000) else panic("the run ended")
+  expect "{event.time.micros()} {event.kind} {event.cause} {event.root} {event.failed}"
+    == "247448645 retry spontaneous(2) 5000 false"
+}
