@@ -9,8 +9,9 @@
 6. The traffic is what I described: on average, a window has as many spontaneous events as the package said to expect, and each event has as many children as I asked for, however deep in a burst it is. Sources are independent of each other.
 7. A failed attempt with retries left is retried exactly once, within that delay's bounds, unless time ends first. No other attempt is retried. Under a policy that keeps trying, every failed attempt has retries left.
 8. Nothing fails where its chance is 0, everything fails where it's 1, and a failed attempt never sets off a success-only trigger.
-9. A model with no policy that keeps trying gives the same events for a seed as it did before there were any.
-10. A tool, a web page, a library for other languages or a package that imports this one can be released, whether its kinds are Texts, variants or Ints.
+9. Adding a policy whose chance is always 0 changes no event for a seed, whatever other policies there are, apart from the index by which a retry names its policy.
+10. A model with no such policy gives the same events for a seed as it always has.
+11. A tool, a web page, a library for other languages or a package that imports this one can be released, whether its kinds are Texts, variants or Ints.
 
 A retry is a child, and rules 1 to 5 hold with retry policies too, including those that keep trying.
 
@@ -25,7 +26,8 @@ A retry is a child, and rules 1 to 5 hold with retry policies too, including tho
 - Within one microsecond, spontaneous events come first, in the order of their sources, and then children, in the order of their parents. One parent's children come in the order of their triggers, and then its retry.
 - Adding triggers, or sources at the end of the list, leaves the times of the other sources' events as they were for a given seed.
 - Starting a run takes as many numbers from the caller's generator with policies as without, so later runs from it keep their spontaneous times too.
-- A policy whose chance is always 0 changes no event for a given seed, and nor does marking a trigger success-only if its parent never fails.
+- A chance is always 0 if it has no pieces, or every height that they name is 0. Adding a policy with any other chance may change which events of other kinds fail.
+- Marking a trigger success-only changes no event for a given seed if its parent never fails.
 - Two triggers between the same kinds add up.
 - Feedback is refused if making every strength larger by one part in a billion would let it break even, so that strengths such as 0.7, 0.2 and 0.1 count as 1. That margin widens for a kind with over a million triggers in one loop, to cover rounding. A loop whose mean burst is too large for a float may be refused too.
 - A runaway loop is refused even if no source feeds it. The refusal names one group of kinds that all lead to each other, in the order that the triggers first name them.

@@ -134,7 +134,7 @@ If a policy keeps trying, that sum has no last term, and comes to 1 / (1 - p). S
 | `rate.at(time)`, `rate.expected(from, to)` | One rate's height, and its mean number of arrivals |
 | `chance.at(time)` | The chance of failing at that time |
 
-An event has an `id`, which counts from 0, a `time` and a `kind`. Its `cause` is `:spontaneous(source)`, `:provoked(parent, trigger)` or `:retry(parent, policy)`, where `parent` is an id and the others are indexes in the model's lists. `parent()` is that id or none, `root` is the id of the spontaneous event that started its burst, and `generation` counts its ancestors. `failed` says whether it failed, and `attempt` is 1 unless it's a retry. A retry is a child of the attempt that failed, with the same kind and the next attempt number. Policies change neither the times of spontaneous events for a seed, nor their expected number.
+An event has an `id`, which counts from 0, a `time` and a `kind`. Its `cause` is `:spontaneous(source)`, `:provoked(parent, trigger)` or `:retry(parent, policy)`, where `parent` is an id and the others are indexes in the model's lists. `parent()` is that id or none, `root` is the id of the spontaneous event that started its burst, and `generation` counts its ancestors. `failed` says whether it failed, and `attempt` is 1 unless it's a retry. A retry is a child of the attempt that failed, with the same kind and the next attempt number. Policies change neither the times of spontaneous events for a seed, nor their expected number. Adding one whose chance is always 0 changes no event at all, apart from the index in a `:retry` if it's listed earlier.
 
 A run keeps only the next event of each source, the next child of each parent and trigger, and each retry that's still to come, so its memory depends on how many parents still have children to come, and not on how many events have been read. Long lists of sources, pieces, batch sizes, triggers or policies are searched, and not read through for each event. On one core it makes about 15 million events a second from a steady source, and about a million in a very large pileup.
 
@@ -183,7 +183,7 @@ With retries, it's proved only that they never make a trigger count for less, an
 - The traffic has the right amount and shape: the counts, gaps, batch sizes, broods and delays, including their tails and the edges of what's accepted. It's also compared with a textbook simulation of a Hawkes process.
 - Sources are independent of each other and of the children, and adding to a model leaves the times of its earlier sources' events as they were. Which of them fail may change.
 - Attempts fail independently, as often as a chance between 0 and 1 says, and a retry's wait is spread as its delay says. A failed attempt sets off its other triggers at full strength, and policies leave the spontaneous times as they were.
-- A model without policies gives the runs that it gave before there were any, and one whose policies give up gives those that it gave before any could keep trying.
+- A policy whose chance is always 0 changes no event, and a model without one gives the runs that it always has.
 - Each use of a last delay draws its own wait.
 - A policy that keeps trying is accepted if its clients can always get through. That's compared with following a client from every microsecond of small random chances.
 - No pileup is cut short. Whole runs are counted to beyond generation 1,000, and with hundreds of thousands of children waiting.

@@ -48,7 +48,12 @@ internal fn Attempts.draw_failure(edit self, event: Event<Int>) -> Bool {
   claim identical(@queue, old @queue)
 
   policy = @policies.find(event.kind) else return false
-  @rng.chance(@policies.all[policy].chance.at(event.time))
+  chance = @policies.all[policy].chance
+
+  // All policies draw from one generator, so one that never fails mustn't take the others' numbers.
+  // One that's only 0 for now still does, since the runs that users have recorded depend on it.
+  if chance.peak == 0.0 { return false }
+  @rng.chance(chance.at(event.time))
 }
 
 // Schedules an event's retry, if it failed and has any left.

@@ -12,6 +12,9 @@ pub type Chance {
   heights: Rate,
   internal readonly peak: Probability,  // The greatest height that its pieces name.
 }
+  claim every time: Duration {
+    if @peak == 0.0 { not @heights.at(time) > 0.0 }
+  }
 
 // Plays the opening pieces once, and then repeats the cycle forever. Either list may be empty. With
 // no cycle, the chance is zero after the opening.

@@ -13,6 +13,8 @@ internal spec fn is_busy(opening: [Piece], cycle: [Piece], time: Int) -> Bool {
 
 // The same, for pieces that are laid end to end from time zero.
 internal spec fn is_busy_once(pieces: [Piece], time: Int) -> Bool {
+  claim if stay_under(pieces, 0.0) { not result }
+
   last = pieces.last() else return false
   earlier = pieces[..pieces.size - 1]
   offset = time - total_length(earlier)
