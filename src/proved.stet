@@ -9,6 +9,7 @@ import ./events { Events, retry_is_not_lost }
 import ./model { Model }
 import ./pieces { is_busy, is_certain, is_dead_end }
 import ./rate { Rate }
+import ./source { Source }
 import ./span { Piece }
 import ./sustaining { no_group_survives, retries_only_add, sustains_itself }
 import ./trigger { is_child_of }
@@ -208,6 +209,13 @@ pub proof fn no_model_sustains_itself(model: Model<Int>, group: [Int]) {
 
   no_group_survives(group, model.triggers, model.policies)
   retries_only_add(group, model.triggers, model.policies)
+}
+
+// However many sources or policies are given one rate, batch or chance, it's only stored once.
+pub fn copies(source: Source<Int>, chance: Chance) -> (Source<Int>, Chance) {
+  claim never allocates
+
+  (copy source, copy chance)
 }
 
 // Reading several windows, of which none ends later than the last, gives exactly the same events as
