@@ -116,6 +116,8 @@ A time is a Duration since the start of the run, to the microsecond. A kind is a
 | `Policy { …, keep_trying: true }` | A policy whose last delay is used again for each further failure, until an attempt succeeds |
 | `Model(sources, triggers, policies)` | All of it. The last two may be left out. This fails with `:runaway(kinds)` if a loop of triggers would grow forever |
 
+A Rate, a Chance or a Batch is stored once, however many sources, policies, models and runs are given it. Stet doesn't let a `const` hold a value that's shared in that way, so make a Rate, a Chance or a weighted Batch in a function.
+
 Feedback is judged a whole loop at a time. A page may provoke 50 fetches, so long as a fetch provokes less than 1/50 of a page. Feedback that just breaks even is refused, since the traffic from a steady source would rise without limit.
 
 Retries that run out are never refused by themselves, but they strengthen a loop. If p is the greatest height that a policy's pieces name, however briefly, and it has n delays, each trigger whose parent is that kind counts at its strength times 1 + p + … + pⁿ. A success-only trigger counts at its plain strength. **This judges an outage as if it never ended.** So with the policy above, a request must provoke less than 0.25 requests, though they only fail for 30 seconds.

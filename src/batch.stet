@@ -7,7 +7,10 @@ import ./problem { Problem }
 type Count = Int where it >= 1
 
 // Weighted sizes divide the range from 0 to 1 between them, and `ends` says where each share ends.
-type Sizes = between(low: Count, high: Count) | weighted(sizes: List<Count>, ends: List<F64>)
+// A batch's copies share those lists.
+type Sizes =
+  | between(low: Count, high: Count)
+  | weighted(sizes: Frozen<List<Count>>, ends: Frozen<List<F64>>)
 
 pub type Batch { sizes: Sizes, pub readonly mean: F64 }
   claim match @sizes {
@@ -44,7 +47,8 @@ pub fn Batch.weighted(choices: [(Int, F64)]) -> Batch fails Problem {
   for (size, weight) in choices { mean += F64(size) * (weight / total) }
 
   // The totals are scaled to end at 1, since a draw among tiny ones would be badly rounded.
-  Batch { sizes: :weighted(sizes, ends: totals.map(so_far => so_far / total)), mean }
+  ends = totals.map(so_far => so_far / total)
+  Batch { sizes: :weighted(Frozen.of(sizes), Frozen.of(ends)), mean }
 }
 
 internal fn Batch.draw(self, edit rng: random.Rng) -> Count {

@@ -6,7 +6,8 @@ import ./problem { Problem }
 import ./span { Piece, end_of_time }
 import ./track { Track, one_where_pieces_are, zero_where_pieces_are }
 
-pub type Rate { opening: Track, cycle: Track }
+// Its copies share its tracks, so it can be given to any number of sources.
+pub type Rate { opening: Frozen<Track>, cycle: Frozen<Track> }
 
 // Plays the opening pieces once, and then repeats the cycle forever. Either list may be empty. With
 // no cycle, the rate is zero after the opening.
@@ -16,7 +17,7 @@ pub fn Rate.new(opening: [Piece], cycle: [Piece]) -> Rate fails Problem {
   claim if succeeds { result.keeps_certainty(opening, cycle) }
   claim if succeeds { result.keeps_dead_ends(opening, cycle) }
 
-  rate = Rate { opening: Track(opening), cycle: Track(cycle) }
+  rate = Rate { opening: Frozen.of(Track(opening)), cycle: Frozen.of(Track(cycle)) }
   prove every time: Duration {
     (rate.at(time) > 0.0) == is_busy(opening, cycle, time.micros())
   } by {
