@@ -98,6 +98,8 @@ A marked policy with no delays is refused with `:no_delay_to_repeat(kind)`. One 
 | Is 1 at any time | Is always 0s | Let it wait |
 | Repeats, such as 1 for 10s of each minute | Is exact, and can land on a chance of 1 every time, as 1m does | Give it jitter, with `Delay.between` |
 
+That check reads the chance's pieces only until it knows that every client gets through. The first few usually show that, but each policy may have to read them all if the cycle begins with many pieces at 1, or if its last delay is exactly 0s or a large part of the cycle.
+
 ## Describing traffic
 A time is a Duration since the start of the run, to the microsecond. A kind is a variant of your own, a Text or an Int. A call that's given something out of range fails with a `Problem`, which says why.
 

@@ -70,6 +70,10 @@ internal fn Span.part_below_one(self) -> (Duration, Duration) {
   claim @start <= result.0 <= result.1 <= @end
   claim if @is_certain() { result.0 == result.1 }
 
+  if @from == @to {
+    return (@start, if @from < 1.0 { @end } else { @start })
+  }
+
   rises = @from <= @to
   length = (@end - @start).micros()
   turn = @start + length.partition_point(i => (@rate_at(@start + i * 1us) < 1.0) == rises) * 1us

@@ -75,14 +75,35 @@ internal fn Track.can_stay_at_one(self, step: Wait) -> Bool {
   if @length == 0s { return false }
 
   period = @length.micros().gcd(step.micros())
-  parts = @spans.map(span => {
+  prove if step == 0s { period == @length.micros() }
+
+  // The first few spans usually close every gap, so policies that share a track needn't each read
+  // all of it.
+  var count = 1
+  while count < @spans.size {
+    decreases @spans.size - count
+
+    if not @leaves_gap(count, period) { return false }
+    count *= 2
+  }
+
+  @leaves_gap(@spans.size, period)
+}
+
+// Whether the parts of the first few spans that are below 1 leave any of a period uncovered.
+fn Track.leaves_gap(self, count: Size, period: Int) -> Bool {
+  require count <= @spans.size, period > 0
+
+  claim if every span in @spans { span.is_certain() } { result }
+  claim if period == @length.micros() and any span in @spans { span.is_certain() } { result }
+
+  parts = @spans[..count].map(span => {
     (from, to) = span.part_below_one()
     start = from.micros() % period
     (start, start + (to - from).micros())
   })
 
-  prove if step == 0s { period == @length.micros() }
-  prove if step == 0s {
+  prove if period == @length.micros() {
     every span in @spans {
       if span.is_certain() { is_gap(span.start.micros(), parts, period) }
     }
