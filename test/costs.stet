@@ -1,5 +1,5 @@
 // Checks the time and memory that some large models take, as well as their answers.
-import arrivals { Batch, Chance, Delay, Model, Piece, Policy, Rate, Source }
+import arrivals { Batch, Chance, Delay, Model, Piece, Policy, Rate, Source, Trigger }
 import random
 import unix { Process }
 
@@ -48,9 +48,51 @@ fn users_share_everything(last: Delay) -> Bool {
   events.next() is some(event) and event.failed
 }
 
+fn link(parent: Int, child: Int, strength: F64) -> Trigger<Int> {
+  Trigger { parent, child, strength, delay: Delay.exactly(1s) }
+}
+
+// The kinds that a refusal names, which are none if the triggers are accepted.
+fn runaway(triggers: [Trigger<Int>]) -> List<Text> {
+  _ = Model<Int>([], triggers) catch :runaway(kinds) { return kinds }
+  []
+}
+
+fn runaway_in_site(echo: F64) -> List<Text> {
+  pages = List.filled_by(10_000, i => {
+    [i + 1, 7 * i + 100, 13 * i + 2000].map(next => link(i, next % 10_000, 0.2))
+  })
+
+  runaway(pages.flat_map(links => links) + [link(9999, 9999, echo)])
+}
+
+fn runaway_in_ring(more: [Trigger<Int>]) -> List<Text> {
+  runaway(List.filled_by(20_000, i => link(i, (i + 1) % 20_000, 0.5)) + more)
+}
+
 fn main() {
   check("50,000 sources that share a rate", 2s, () => users_share_a_daily_curve())
   for last in [Delay.between(1s, 2s), Delay.exactly(1s), Delay.exactly(3m)] {
     check("50,000 that share a batch and a chance too", 2s, () => users_share_everything(last))
   }
+
+  check("a site with a page at 0.9", 1s, () => runaway_in_site(0.9).is_empty())
+  check("a site with a page at 1.0", 1s, () => {
+    kinds = runaway_in_site(1.0)
+    kinds.size == 10_000 and kinds[..5] == ["0", "1", "100", "2000", "2"]
+  })
+
+  check(
+    "a ring with a page at 0.9",
+    1s,
+    () => runaway_in_ring([link(19_999, 19_999, 0.9)]).is_empty(),
+  )
+  check(
+    "a ring with a page at 1.02",
+    1s,
+    () => runaway_in_ring([link(19_999, 19_999, 1.02)]).size == 20_000,
+  )
+  check("a ring with a pair at 1.0", 1s, () => {
+    runaway_in_ring([link(0, 10_000, 1.0), link(10_000, 0, 1.0)]).size == 20_000
+  })
 }
