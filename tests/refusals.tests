@@ -159,3 +159,34 @@ test "a large loop with few triggers for each kind is judged rightly, in good ti
     expect Model<Int>([], triggers) fails :runaway(kinds) and kinds.size == count
   }
 }
+
+// The loop would die out, but for a group whose kinds each provoke one or more events of the group.
+// They may do that by several triggers, or only with their retries.
+test "a large loop that holds a group which sustains itself is refused in good time" (seed: Int) {
+  var rng = random.new(seed), triggers = List<Trigger<Int>>(), policies = List<Policy<Int>>()
+  (layout, group_size) = (each(Layout.all), each(1, 2, 500))
+  (count, delay) = (10_000, Delay.exactly(1s))
+  for parent in 0..count {
+    children = neighbors(layout, parent, count, edit rng)
+    for child in children {
+      triggers.push(Trigger { parent, child, strength: 0.5 / F64(children.size), delay })
+    }
+  }
+
+  ways: List<List<F64>> = [[1.0], [0.7, 0.2, 0.1], [1.0 / 3.0; 3], [1.02], [0.5]]
+  group = rng.sample(List.filled_by(count, kind => kind), group_size)
+  for parent in group {
+    strengths = ways[rng.below(ways.size)]
+    for strength in strengths {
+      triggers.push(Trigger { parent, child: group[rng.below(group_size)], strength, delay })
+    }
+
+    if strengths == [0.5] {
+      policies.push(Policy { kind: parent, chance: Chance.constant(1.0), delays: [delay] })
+    }
+  }
+
+  rng.shuffle(edit triggers)
+  first_named = Set.of(triggers.flat_map(it => [it.parent, it.child])).map(kind => "{kind}")
+  expect Model([], triggers, policies) fails :runaway(kinds) and kinds == first_named
+}
