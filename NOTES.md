@@ -30,6 +30,7 @@ A retry is a child, and rules 1 to 5 hold with retry policies too, including tho
 - Marking a trigger success-only changes no event for a given seed if its parent never fails.
 - Two triggers between the same kinds add up.
 - Feedback is refused if making every strength larger by one part in a billion would let it break even, so that strengths such as 0.7, 0.2 and 0.1 count as 1. That margin widens for a kind with over a million triggers in one loop, to cover rounding. A loop whose mean burst is too large for a float may be refused too.
+- If a loop holds a group of kinds that each provoke one or more events of that group, counting their retries, refusing it takes time and memory roughly in proportion to its triggers. The refusal still names the whole loop.
 - A runaway loop is refused even if no source feeds it. The refusal names one group of kinds that all lead to each other, in the order that the triggers first name them.
 - A policy that keeps trying uses its last delay again for each further failure, and draws a new wait each time. It's refused if it has no delays.
 - In a loop, an outage is judged as if it never ended. So such a policy's triggers count at their strength times 1 / (1 - p), where p is its greatest height. If p is 1, a loop through any of them is refused. Success-only triggers count at their plain strength.

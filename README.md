@@ -142,7 +142,9 @@ An event has an `id`, which counts from 0, a `time` and a `kind`. Its `cause` is
 
 A run keeps only the next event of each source, the next child of each parent and trigger, and each retry that's still to come, so its memory depends on how many parents still have children to come, and not on how many events have been read. Long lists of sources, pieces, batch sizes, triggers or policies are searched, and not read through for each event. On one core it makes about 15 million events a second from a steady source, and about a million in a very large pileup.
 
-A loop of many kinds with a few triggers each is checked a generation at a time, which takes about 10 ms for a site of 10,000 pages. If n generations don't settle a loop of n kinds, as when it nearly breaks even, or if it has very many triggers, checking it takes n² memory and up to n³ time. That's 0.3 s for 1,000 kinds, and over a minute and 1.5 GB for 10,000. For 100,000 it needs more memory than most machines have. No loop is refused just for its number of kinds.
+If a loop holds a group of kinds that each provoke one or more events of that group, such as a page that provokes 1.0 of itself, it's refused in time and memory that are in proportion to its triggers. Any other loop of many kinds with a few triggers each is checked a generation at a time. Either takes about 10 ms for a site of 10,000 pages.
+
+**Other large loops can be costly,** whether they're accepted or refused. If n generations don't settle a loop of n kinds, or if it has very many triggers, checking it takes n² memory and up to n³ time. That happens when it nearly breaks even, or when a small part of it grows with no such group, as two pages do that provoke 4 and 0.3 of each other. That's 0.3 s for 1,000 kinds, and over a minute and 1.5 GB for 10,000. For 100,000 it needs more memory than most machines have. No loop is refused just for its number of kinds.
 
 ## What's proved
 These rules hold for every model and all random numbers, and a retry counts as a child. They're proved with Int as the kind, and the laws about whole runs are in src/proved.stet. A run works on numbers that stand for your kinds, so it's the same code whatever their type.
@@ -191,5 +193,5 @@ With retries, it's proved only that they never make a trigger count for less, an
 - Each use of a last delay draws its own wait.
 - A policy that keeps trying is accepted if its clients can always get through. That's compared with following a client from every microsecond of small random chances.
 - No pileup is cut short. Whole runs are counted to beyond generation 1,000, and with hundreds of thousands of children waiting.
-- Feedback that dies out is accepted, and a refusal names kinds that really do run away. Both are compared with an exact answer on random models of three kinds. Larger loops, of up to 10,000 kinds, are tried on each side of breaking even.
+- Feedback that dies out is accepted, and a refusal names kinds that really do run away. Both are compared with an exact answer on random models of three kinds. Larger loops, of up to 10,000 kinds, are tried on each side of breaking even, and with a group that sustains itself hidden in them.
 - The package's own checks never panic. For example, `Model(…)` would panic if it had grouped the loops wrongly.

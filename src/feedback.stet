@@ -18,6 +18,12 @@ import ./weights { Rating, Weight, dies_out, find_overloaded }
 // are meant to add up to 1, but as floats they fall just short.
 const margin = 1e-9
 
+const units_per_event = 1 << 60
+
+// One event, and most of the margin that a loop's links have been given. So strengths that add up
+// to 1 reach this however they round, and weights.stet would refuse any group whose strengths do.
+const sustaining_units = units_per_event + units_per_event / 1_500_000_000
+
 // Kinds are numbered from 0, and a strength isn't negative. Retries can make it infinite.
 type Link { parent: Size, child: Size, strength: F64 }
 
@@ -113,6 +119,9 @@ fn Loop.within(group: [Size], links_by_parent: Map<Size, List<Link>>) -> Loop {
 fn find_weights(feedback: Loop) -> List<F64>? {
   claim if result is some(found) { found.size == feedback.size }
 
+  // Counting may never settle such a loop, since kinds far from the group dwindle for a long time.
+  if feedback.has_sustaining_group() { return none }
+
   // With this many links, counting could take longer than solving.
   if F64(feedback.links.size) >= F64(feedback.size).powi(2) / 32.0 {
     return burst_sizes(Matrix.of(feedback))
@@ -132,6 +141,40 @@ fn find_weights(feedback: Loop) -> List<F64>? {
   }
 
   burst_sizes(Matrix.of(feedback))
+}
+
+// Whether some of its kinds each provoke one or more events among themselves. It drops each kind
+// that provokes too few of those that are left, so it handles a link at most twice.
+fn Loop.has_sustaining_group(self) -> Bool {
+  var totals = List.filled(@size, i128(0))
+  for link in @links { totals[link.parent] += link.units() }
+
+  var dropped = List<Size>()
+  for kind, total in totals {
+    if total < sustaining_units { dropped.push(kind) }
+  }
+
+  // Dropping a kind only matters to other kinds that are still there.
+  links_by_child = @links
+    .filter(link => link.parent != link.child and totals[link.parent] >= sustaining_units)
+    .group_by(link => link.child)
+
+  for turn in 0..@size {
+    kind = dropped.get(turn) else return true
+    for link in links_by_child.get(kind) else continue {
+      if totals[link.parent] < sustaining_units { continue }
+      totals[link.parent] -= link.units()
+      if totals[link.parent] < sustaining_units { dropped.push(link.parent) }
+    }
+  }
+
+  false
+}
+
+// Its strength, rounded down to whole units, so that taking it from a total again is exact. It's
+// capped at 2, which is more than a kind needs to stay in a group.
+fn Link.units(self) -> Int {
+  (@strength * F64(units_per_event)).to_int_clamped(0, 2 * units_per_event)
 }
 
 fn Matrix.of(feedback: Loop) -> Matrix {
