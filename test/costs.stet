@@ -70,6 +70,22 @@ fn runaway_in_ring(more: [Trigger<Int>]) -> List<Text> {
   runaway(List.filled_by(20_000, i => link(i, (i + 1) % 20_000, 0.5)) + more)
 }
 
+fn table_of_kinds() -> Bool {
+  kinds = List.filled_by(100_000, i => "kind {i}")
+  model = Model(kinds.map(kind => Source { kind, rate: Rate.constant(1.0) }))
+  kinds.all(kind => model.expected_spontaneous(0s, 1m, kind) == 60.0)
+    and model.expected_spontaneous(0s, 1m, kind: "other") == 0.0
+}
+
+fn table_of_running_totals() -> Bool {
+  var day = List.filled_by(86_400, i => Piece.flat(F64(i % 10), 1s))
+  rate = Rate.once(day)
+  totals = List.filled_by(86_400, i => rate.expected(0s, (i + 1) * 1s))
+  day[0] = :flat(1e100, 1s)
+  (totals[9], totals[86_399], totals.sum()) == (45.0, 388_800.0, 16_795_641_600.0)
+    and Rate.once(day).expected(1s, 86_400s) == 388_800.0
+}
+
 fn main() {
   check("50,000 sources that share a rate", 2s, () => users_share_a_daily_curve())
   for last in [Delay.between(1s, 2s), Delay.exactly(1s), Delay.exactly(3m)] {
@@ -95,4 +111,7 @@ fn main() {
   check("a ring with a pair at 1.0", 1s, () => {
     runaway_in_ring([link(0, 10_000, 1.0), link(10_000, 0, 1.0)]).size == 20_000
   })
+
+  check("a table of 100,000 kinds", 2s, () => table_of_kinds())
+  check("a table of 86,400 running totals", 2s, () => table_of_running_totals())
 }
