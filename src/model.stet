@@ -14,7 +14,11 @@ pub type Model<Kind: Owned + Copy + Key> {
   pub readonly sources: List<Source<Kind>>,
   pub readonly triggers: List<Trigger<Kind>>,
   pub readonly policies: List<Policy<Kind>>,
+  sources_by_kind: Map<Kind, List<Source<Kind>>>,
 }
+  claim every kind: Kind {
+    identical(@sources_by_kind.get(kind) else [], @sources.filter(source => source.kind == kind))
+  }
   claim every trigger in @triggers { trigger.strength.is_finite() and trigger.strength >= 0.0 }
   claim every index, policy in @policies { policy_index(policy.kind, @policies) == index }
   claim every policy in @policies {
@@ -53,7 +57,8 @@ pub fn Model.new<Kind: Owned + Copy + Key + Shown>(
   }
 
   if find_runaway(triggers, by_kind) is some(kinds) { fail :runaway(kinds.map(kind => "{kind}")) }
-  Model { sources, triggers, policies }
+  sources_by_kind = sources.group_by(source => source.kind)
+  Model { sources, triggers, policies, sources_by_kind }
 }
 
 // Starts a run at time zero. It takes a few numbers from `rng` now, and those and the model decide
@@ -71,12 +76,11 @@ pub fn Model.expected_spontaneous(self, from: Duration, to: Duration, kind: Kind
 
   claim identical(result, counted.sum(source => source.rate.expected(from, to) * source.batch.mean))
 
-  var sum = 0.0
-  for source in @sources {
-    if kind is none or kind == source.kind {
-      sum += source.rate.expected(from, to) * source.batch.mean
-    }
+  sources = if kind is some(wanted) {
+    @sources_by_kind.get(wanted) else return 0.0
+  } else {
+    @sources
   }
 
-  sum
+  sources.sum(source => source.rate.expected(from, to) * source.batch.mean)
 }
