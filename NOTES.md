@@ -21,6 +21,7 @@ A retry is a child, and rules 1 to 5 hold with retry policies too, including tho
 - A piece lasts at least 1us, or 2us if it slopes. A rate is from 0 to 1e100 per second, so that its sums can't overflow.
 - Time ends at the longest Duration, about 36,000 years. An event that's due then or later never comes, and a list of pieces that reaches it is refused.
 - A window that's empty or reversed expects no events. Reading up to a time that has already been passed gives none.
+- A quiet window's expected number is accurate, however busy the pieces outside it are.
 - The events of a batch share one time. Each is spontaneous, and starts its own burst.
 - A child may come where the rate is zero, and in the same microsecond as its parent.
 - Within one microsecond, spontaneous events come first, in the order of their sources, and then children, in the order of their parents. One parent's children come in the order of their triggers, and then its retry.

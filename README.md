@@ -140,7 +140,7 @@ If a policy keeps trying, that sum has no last term, and comes to 1 / (1 - p). S
 
 An event has an `id`, which counts from 0, a `time` and a `kind`. Its `cause` is `:spontaneous(source)`, `:provoked(parent, trigger)` or `:retry(parent, policy)`, where `parent` is an id and the others are indexes in the model's lists. `parent()` is that id or none, `root` is the id of the spontaneous event that started its burst, and `generation` counts its ancestors. `failed` says whether it failed, and `attempt` is 1 unless it's a retry. A retry is a child of the attempt that failed, with the same kind and the next attempt number. Policies change neither the times of spontaneous events for a seed, nor their expected number. Adding one whose chance is always 0 changes no event at all, apart from the index in a `:retry` if it's listed earlier.
 
-A run keeps only the next event of each source, the next child of each parent and trigger, and each retry that's still to come, so its memory depends on how many parents still have children to come, and not on how many events have been read. Long lists of sources, pieces, batch sizes, triggers or policies are searched, and not read through for each event. On one core it makes about 15 million events a second from a steady source, and about a million in a very large pileup.
+A run keeps only the next event of each source, the next child of each parent and trigger, and each retry that's still to come, so its memory depends on how many parents still have children to come, and not on how many events have been read. Long lists of sources, pieces, batch sizes, triggers or policies are searched, and not read through for each event. An expected number reads only the sources of its kind, and takes about log n steps for a rate of n pieces, however long its window is. On one core it makes about 15 million events a second from a steady source, and about a million in a very large pileup.
 
 If a loop holds a group of kinds that each provoke one or more events of that group, such as a page that provokes 1.0 of itself, it's refused in time and memory that are in proportion to its triggers. Any other loop of many kinds with a few triggers each is checked a generation at a time. Either takes about 10 ms for a site of 10,000 pages.
 

@@ -4,13 +4,15 @@ import ./delay { Wait }
 import ./pieces { are_valid, is_busy_in, is_busy_once, is_certain_once, is_valid, total_length }
 import ./problem { Problem }
 import ./span { Piece, Span, end_of_time }
+import ./sums { Sums }
 
 // Its times count from its own start. Its rate is zero outside its spans.
 internal type Track {
   spans: List<Span>,
   totals: List<F64>,  // The expected number of arrivals before each span, and then in all.
+  areas: Sums,        // The expected number in each span.
   internal readonly length: Duration,
-} where length >= 0s and totals.size == spans.size + 1
+} where length >= 0s and totals.size == spans.size + 1 and areas.size == spans.size
   claim every span in @spans { span.end <= @length }
   claim every i in 0..@spans.size {
     every j in 0..i { @spans[j].end <= @spans[i].start }
@@ -32,7 +34,8 @@ internal fn Track.new(pieces: [Piece]) -> Track fails Problem {
     spans.push(span)
   }
 
-  Track { spans, totals, length }
+  areas = Sums(spans.map(span => span.expected(span.start, span.end)))
+  Track { spans, totals, areas, length }
 }
 
 // The expected number of arrivals in the whole track.
@@ -43,16 +46,16 @@ internal fn Track.rate_at(self, time: Duration) -> F64 {
   if span.start <= time < span.end { span.rate_at(time) } else { 0.0 }
 }
 
-// This adds up the window's own spans. A difference of running totals would be quicker, but would
-// round away a quiet window that follows a busy one.
+// This doesn't use `totals`, which would round away a quiet window that follows a busy one.
 internal fn Track.expected(self, from: Duration, to: Duration) -> F64 {
-  var sum = 0.0
-  for span in @spans[@count_ended_by(from)..] {
-    if span.start >= to { break }
-    sum += span.expected(from, to)
-  }
+  // Only the first and the last of a window's spans can be cut by it.
+  first = @count_ended_by(from)
+  last = @spans.partition_point(span => span.start < to) - 1
+  if last < first { return 0.0 }
 
-  sum
+  head = @spans[first].expected(from, to)
+  if last == first { return head }
+  head + @areas.between(first + 1, last) + @spans[last].expected(from, to)
 }
 
 // The microsecond in which the area under the rate passes `area`, which must be under the total.
