@@ -174,6 +174,8 @@ fn Loop.has_sustaining_group(self) -> Bool {
 // Its strength, rounded down to whole units, so that taking it from a total again is exact. It's
 // capped at 2, which is more than a kind needs to stay in a group.
 fn Link.units(self) -> Int {
+  claim 0 <= result <= 2 * units_per_event
+
   (@strength * F64(units_per_event)).to_int_clamped(0, 2 * units_per_event)
 }
 
