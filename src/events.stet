@@ -64,11 +64,18 @@ fn number_of<Kind: Owned + Copy + Key>(kind: Kind, kinds: Set<Kind>) -> Size {
 }
 
 // The time of the next event, or none if there will be no more.
-pub fn Events.next_time(self) -> Duration? { @run.next_time() }
+pub fn Events.next_time(self) -> Duration? {
+  // A run never ends while an arrival, a child or a retry is waiting.
+  claim (result is none) == @run.is_empty()
+
+  @run.next_time()
+}
 
 pub Events<Kind: Owned + Copy + Key> is Iterator {
   // Returns the next event, or none if there will be no more.
   fn next(edit self) -> Event<Kind>? {
+    claim result?.time == (old self).next_time()
+
     event = try @run.next()
     event.with_kind(@kinds[event.kind])
   }

@@ -44,9 +44,6 @@ internal fn Run.new(
 
 // The time of the next event, or none if there will be no more.
 internal fn Run.next_time(self) -> Duration? {
-  // A run never ends while an arrival, a child or a retry is waiting.
-  claim (result is none) == (@arrivals.is_empty() and @children.is_empty() and @attempts.is_empty())
-
   time = min(@arrivals.next_time(), min(@children.next_time(), @attempts.next_time()))
   if time < end_of_time { time } else { none }
 }
@@ -115,6 +112,10 @@ internal spec fn Run.sources(self) -> [Source<Int>] { @arrivals.sources }
 internal spec fn Run.triggers(self) -> [Trigger<Int>] { @children.triggers }
 internal spec fn Run.policies(self) -> [Policy<Int>] { @attempts.policies.all }
 internal spec fn Run.history(self) -> [Event<Int>] { @children.history }
+
+internal spec fn Run.is_empty(self) -> Bool {
+  @arrivals.is_empty() and @children.is_empty() and @attempts.is_empty()
+}
 
 // Whether every kind that an event could have is a number below `count`.
 spec fn are_numbered(

@@ -1,5 +1,6 @@
 // The rules that every run must keep, tried on random models.
 import arrivals { Batch, Chance, Delay, Event, Model, Piece, Policy, Rate, Source, Trigger }
+import parallel
 import random
 
 import ./helpers { Kind, run }
@@ -198,4 +199,11 @@ test "any way of reading gives the same events as reading once" (seed: Int, read
 
   end = max(unit * 40, (seen.last()?.time else 0s) + 1us)
   expect seen + in_parts.until(end) == at_once.until(end)
+}
+
+test "runs that share a model's rates and chances can be read at the same time" (seed: Int) {
+  var rng = random.new(seed)
+  model = random_model(edit rng, 1s)
+  seeds = List.filled_by(8, i => i)
+  expect parallel.map(seeds, it => story(model, it, 40s)) == seeds.map(it => story(model, it, 40s))
 }
