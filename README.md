@@ -184,6 +184,9 @@ With retries, it's proved only that they never make a trigger count for less, an
 **Expected numbers**
 - `expected_spontaneous` adds up `rate.expected` times the mean batch size, for every source of the kind. Those two numbers are only tested.
 
+**Memory**
+- Copying a Rate, a Chance or a Batch allocates nothing. What a whole model or run takes is only tested.
+
 ## What's only tested
 - The height of `rate.at` where it isn't zero, and that the expected numbers are the area under it.
 - The traffic has the right amount and shape: the counts, gaps, batch sizes, broods and delays, including their tails and the edges of what's accepted. It's also compared with a textbook simulation of a Hawkes process.
@@ -194,4 +197,6 @@ With retries, it's proved only that they never make a trigger count for less, an
 - A policy that keeps trying is accepted if its clients can always get through. That's compared with following a client from every microsecond of small random chances.
 - No pileup is cut short. Whole runs are counted to beyond generation 1,000, and with hundreds of thousands of children waiting.
 - Feedback that dies out is accepted, and a refusal names kinds that really do run away. Both are compared with an exact answer on random models of three kinds. Larger loops, of up to 10,000 kinds, are tried on each side of breaking even, and with a group that sustains itself hidden in them.
+- The time and memory of large models, their refusals and their tables of expected numbers.
+- A tool, a web page, a library for Python or JavaScript, and a package can each import this one and be shipped. The last three are tried with Text, variant and Int kinds.
 - The package's own checks never panic. For example, `Model(…)` would panic if it had grouped the loops wrongly.
