@@ -1,8 +1,5 @@
 # Notes
 
-## Open questions
-- **Is it acceptable that a `const` can't hold a Rate, a Chance or a weighted Batch?** They're shared so that they cost their size once, and Stet allows no shared value in a constant. An importer makes them in a function instead. Copying short ones would let those be constants, but they'd no longer cost their size once, and a constant would stop compiling at some arbitrary length.
-
 ## Rules that always hold
 1. Events come out in time order.
 2. A child never comes before its parent, and its wait is within its delay's bounds.
@@ -27,6 +24,7 @@ A retry is a child, and rules 1 to 5 hold with retry policies too, including tho
 - A quiet window's expected number is accurate, however busy the pieces outside it are.
 - The events of a batch share one time. Each is spontaneous, and starts its own burst.
 - A rate, a chance or a batch costs its size once, however many sources or policies are given it. A policy's list of delays is its own.
+- A constant can't hold a rate, a chance or a weighted batch, so an importer makes those in a function. A constant can hold a list of pieces, a delay or any other batch.
 - A child may come where the rate is zero, and in the same microsecond as its parent.
 - Within one microsecond, spontaneous events come first, in the order of their sources, and then children, in the order of their parents. One parent's children come in the order of their triggers, and then its retry.
 - Adding triggers, or sources at the end of the list, leaves the times of the other sources' events as they were for a given seed.
