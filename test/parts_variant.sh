@@ -1,0 +1,2 @@
+#!/bin/sh
+exec sh test/parts_with_kinds.sh 'request | query' :request :query
