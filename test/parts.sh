@@ -12,9 +12,12 @@ stet new empty_tool tool empty > /dev/null
 stet new part package empty > /dev/null
 (cd part && stet add "$package" load/arrivals)
 
-# Prints a module whose one function has the body that's on standard input.
-module_with_body() {
+# module pub|export < BODY
+# Prints a module whose one public function answers with that body.
+module() {
   cat <<END
+pub module
+
 import load/arrivals { Batch, Chance, Delay, Model, Policy, Problem, Rate, Source, Trigger }
 import random
 
@@ -29,10 +32,11 @@ END
 }
 
 # ready NAME ANSWER < BODY
-# A package with that body can be added to a new tool, which then prints the answer.
+# A package with that body can be added to a new tool, which then prints the answer. The name is
+# the call that it's there for, if any.
 ready() {
   echo "$1"
-  { printf 'pub module\n\n'; module_with_body pub; } > part/part.stet
+  module pub > part/part.stet
   rm -rf tool
   cp -R empty_tool tool
   printf 'import load/part\n\nfn main() { Console.print(part.answer()) }\n' > tool/src/main.stet

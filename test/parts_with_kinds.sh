@@ -33,3 +33,45 @@ ready Model.new 1 <<END
   $retried
   "{model.sources.size}"
 END
+
+ready Model.events started <<END
+  $steady
+  $start
+  "started"
+END
+
+ready Events.next_time true <<END
+  $steady
+  $start
+  "{events.next_time() is some(_)}"
+END
+
+ready Events.next_before true <<END
+  $steady
+  $start
+  "{events.next_before(10s)?.id == 0}"
+END
+
+ready Events.next true <<END
+  $steady
+  $start
+  "{events.next()?.id == 0}"
+END
+
+ready "a loop over a run" 98 <<END
+  $steady
+  $start
+  for event in take events {
+    if event.time >= 10s { return "{event.id}" }
+  }
+
+  "ended"
+END
+
+ready Event.parent 3 <<END
+  event = arrivals.Event<Kind> {
+    id: 4, time: 1s, kind: $query, cause: :provoked(3, 0), root: 3, generation: 1,
+  }
+
+  "{event.parent() else -1}"
+END
