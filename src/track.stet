@@ -139,7 +139,7 @@ fn has_gap(parts: [(Int, Int)], period: Int) -> Bool {
   covered < period
 }
 
-fn Track.count_ended_by(self, time: Duration) -> Int {
+fn Track.count_ended_by(self, time: Duration) -> Size {
   @spans.partition_point(span => span.end <= time)
 }
 
