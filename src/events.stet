@@ -57,7 +57,9 @@ fn kinds_named<Kind: Owned + Copy + Key>(
   kinds
 }
 
-fn number_of<Kind: Owned + Copy + Key>(kind: Kind, kinds: Set<Kind>) -> Size {
+// It's inline so that its guard is proved as part of Events.new. Otherwise a package that starts no
+// run is told that the guard is unproved.
+inline fn number_of<Kind: Owned + Copy + Key>(kind: Kind, kinds: Set<Kind>) -> Size {
   proved require kinds.has(kind)
 
   kinds.position(kind) else never
