@@ -1,5 +1,8 @@
 # Notes
 
+## Open questions
+- **Is it acceptable that a package two steps away can still be NOT READY?** Say that package A has a generic function that makes a chance, a model or a run from inside a closure, and that package B imports A and never calls that function. A is ready, but adding B reports unproved guards in this package, since Stet doesn't try this package's claims on code that's only reached in that way. A's author can write a loop in place of the closure. This package could only prevent it by no longer proving any guard from a claim, which would turn many of its proved guards into calls of `panic`.
+
 ## Rules that always hold
 1. Events come out in time order.
 2. A child never comes before its parent, and its wait is within its delay's bounds.
@@ -11,7 +14,7 @@
 8. Nothing fails where its chance is 0, everything fails where it's 1, and a failed attempt never sets off a success-only trigger.
 9. Adding a policy whose chance is always 0 changes no event for a seed, whatever other policies there are, apart from the index by which a retry names its policy.
 10. A model with no such policy gives the same events for a seed as it always has.
-11. A tool, a web page, a library for other languages or a package that imports this one can be released, whether its kinds are Texts, variants or Ints.
+11. A tool, a web page, a library for other languages or a package that imports this one can be shipped, whichever parts of it they use, and whether its kinds are Texts, variants or Ints. Such a package is ready when it's added.
 
 A retry is a child, and rules 1 to 5 hold with retry policies too, including those that keep trying.
 

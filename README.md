@@ -118,7 +118,7 @@ A time is a Duration since the start of the run, to the microsecond. A kind is a
 | `Policy { …, keep_trying: true }` | A policy whose last delay is used again for each further failure, until an attempt succeeds |
 | `Model(sources, triggers, policies)` | All of it. The last two may be left out. This fails with `:runaway(kinds)` if a loop of triggers would grow forever |
 
-A Rate, a Chance or a Batch is stored once, however many sources, policies, models and runs are given it. Stet doesn't let a `const` hold a value that's shared in that way, so make a Rate, a Chance or a weighted Batch in a function.
+A Rate, a Chance or a Batch is stored once, however many sources, policies, models and runs are given it. Stet doesn't let a `const` hold a value that's shared in that way, so make a Rate, a Chance or a weighted Batch in a function. A `const` can hold a list of pieces, a Delay or any other Batch.
 
 Feedback is judged a whole loop at a time. A page may provoke 50 fetches, so long as a fetch provokes less than 1/50 of a page. Feedback that just breaks even is refused, since the traffic from a steady source would rise without limit.
 
@@ -199,4 +199,5 @@ With retries, it's proved only that they never make a trigger count for less, an
 - Feedback that dies out is accepted, and a refusal names kinds that really do run away. Both are compared with an exact answer on random models of three kinds. Larger loops, of up to 10,000 kinds, are tried on each side of breaking even, and with a group that sustains itself hidden in them.
 - The time and memory of large models, their refusals and their tables of expected numbers.
 - A tool, a web page, a library for Python or JavaScript, and a package can each import this one and be shipped. The last three are tried with Text, variant and Int kinds.
+- A package that uses only part of this one is ready when it's added. That's tried for each public call by itself, with those three sorts of kind, and for no call at all. NOTES.md has one exception, for a package that only imports this one through another.
 - The package's own checks never panic. For example, `Model(…)` would panic if it had grouped the loops wrongly.
