@@ -146,6 +146,9 @@ If a loop holds a group of kinds that each provoke one or more events of that gr
 
 **Other large loops can be costly,** whether they're accepted or refused. If n generations don't settle a loop of n kinds, or if it has very many triggers, checking it takes n² memory and up to n³ time. That happens when it nearly breaks even, or when a small part of it grows with no such group, as two pages do that provoke 4 and 0.3 of each other. That's 0.3 s for 1,000 kinds, and over a minute and 1.5 GB for 10,000. For 100,000 it needs more memory than most machines have. No loop is refused just for its number of kinds.
 
+## A limit on packages that build on this one
+A package that's two steps away from this one can be NOT READY when it's added. That happens if package A has a generic function that makes a chance, a model or a run inside a closure, and package B imports A but never calls that function. A is ready, but adding B reports unproved guards in this package. To avoid it, write a loop in A in place of the closure.
+
 ## What's proved
 These rules hold for every model and all random numbers, and a retry counts as a child. They're proved with Int as the kind, and the laws about whole runs are in src/proved.stet. A run works on numbers that stand for your kinds, so it's the same code whatever their type.
 
@@ -199,5 +202,5 @@ With retries, it's proved only that they never make a trigger count for less, an
 - Feedback that dies out is accepted, and a refusal names kinds that really do run away. Both are compared with an exact answer on random models of three kinds. Larger loops, of up to 10,000 kinds, are tried on each side of breaking even, and with a group that sustains itself hidden in them.
 - The time and memory of large models, their refusals and their tables of expected numbers.
 - A tool, a web page, a library for Python or JavaScript, and a package can each import this one and be shipped. The last three are tried with Text, variant and Int kinds.
-- A package that uses only part of this one is ready when it's added. That's tried for each public call by itself, with those three sorts of kind, and for no call at all. NOTES.md has one exception, for a package that only imports this one through another.
+- A package that uses only part of this one is ready when it's added. That's tried for each public call by itself, with those three sorts of kind, and for no call at all.
 - The package's own checks never panic. For example, `Model(…)` would panic if it had grouped the loops wrongly.
