@@ -1,5 +1,5 @@
 // Users keep a seed to repeat a load test, so a change to the package mustn't change its run.
-import arrivals { Batch, Chance, Delay, Model, Policy, Rate, Source, Trigger }
+import arrivals { Batch, Chance, Delay, Events, Model, Policy, Rate, Source, Trigger }
 import random
 
 import ./helpers { Kind }
@@ -75,4 +75,72 @@ test "a model whose chances are 0 for only part of the time gives the runs that 
   event = Model(sources, [], policies).events(edit rng).get(5000) else panic("the run ended")
   expect "{event.time.micros()} {event.kind} {event.cause} {event.root} {event.failed}"
     == "247448645 retry spontaneous(2) 5000 false"
+}
+
+type Page = home | item(Int)
+
+test "kinds that differ only in the value that they hold are kept apart" {
+  model = Model<Page>(
+    [
+      Source { kind: :item(1), rate: Rate.constant(2.0) },
+      Source { kind: :item(2), rate: Rate.constant(3.0), batch: Batch.exactly(2) },
+    ],
+    [Trigger { parent: :item(1), child: :item(2), strength: 5.0, delay: Delay.exactly(1s) }],
+  )
+
+  expect [1, 2, 3].map(n => model.expected_spontaneous(0s, 10s, kind: :item(n)))
+    == [20.0, 60.0, 0.0]
+  expect model.expected_spontaneous(0s, 10s) == 80.0
+
+  var rng = random.new(7)
+  var events = model.events(edit rng)
+  all = events.until(10s)
+  families = all.filter_map(event => (all[try event.parent()].kind, event.kind))
+  expect all.size == 145 and families == List.filled(71, (Page.item(1), Page.item(2)))
+}
+
+// It has batches, a success-only trigger and clients that keep trying.
+fn run_of_everything() -> Events<Text> {
+  source = Source<Text> { kind: "request", rate: Rate.constant(10.0), batch: Batch.exactly(3) }
+  trigger = Trigger<Text> {
+    parent: "request",
+    child: "query",
+    strength: 2.0,
+    delay: Delay.exponential(1s),
+    on_success_only: true,
+  }
+
+  policy = Policy<Text> {
+    kind: "request",
+    chance: Chance.once([:flat(0.5, 5s), :flat(1.0, 5s)]),
+    delays: [Delay.exactly(1s), Delay.between(1s, 3s)],
+    keep_trying: true,
+  }
+
+  var rng = random.new(7)
+  Model([source], [trigger], [policy]).events(edit rng)
+}
+
+test "a model whose clients keep trying gives the run that it always has" {
+  var events = run_of_everything()
+  all = events.until(20s)
+  expect all.size == 2290 and all.last()?.time == 19_994_429us
+  expect all.count(event => event.parent() is none) == 603
+  expect all.count(event => event.cause is :retry(_, _)) == 535
+  expect all.count(event => event.kind == "query") == 1152
+  expect all.count(event => event.failed) == 535
+  expect all.map(event => event.attempt).max() == 8
+}
+
+test "a copy that's made inside a batch, with retries waiting, goes on as the original does" {
+  var whole = run_of_everything(), original = run_of_everything()
+  all = whole.until(20s)
+  for id in 0..591 { expect original.next() == all[id] }
+
+  var copied = copy original
+  rest = copied.until(20s)
+  expect rest.size == 1699 and rest == all[591..] and original.until(20s) == rest
+
+  expect all[590..593].all(event => event.cause == :spontaneous(0) and event.time == all[590].time)
+  expect rest.any(event => event.cause is :retry(parent, _) and parent < 591)
 }
