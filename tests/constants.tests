@@ -1,7 +1,8 @@
 // What an importer may keep in a constant. Stet allows no shared value there.
 
 import arrivals { Batch, Delay, Model, Piece, Rate, Source, Trigger }
-import random
+
+import ./helpers { run }
 
 const pieces: List<Piece> = [:flat(10.0, 1s)]
 const batch = Batch.between(1, 3)
@@ -18,8 +19,7 @@ test "a constant can hold a list of pieces, a delay, or a batch that isn't weigh
     [Trigger { parent: 0, child: 1, strength: 2.0, delay }],
   )
 
-  var rng = random.new(7)
-  var events = model.events(edit rng)
+  var events = run(model, seed: 7)
   seen = events.until(1h)
   expect seen.any(event => event.kind == 1)
   expect seen.all(event => event.time == seen[event.root].time + event.generation * 1s)

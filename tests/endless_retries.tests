@@ -2,7 +2,8 @@
 import arrivals { Chance, Delay, Model, Piece, Policy, Problem }
 import random
 
-import ./service { Call, outage, requests, run }
+import ./helpers { run }
+import ./service { Call, outage, requests }
 
 // Whether a client is refused if it keeps trying with this as its last delay.
 fn is_refused(chance: Chance, last: Delay) -> Bool {

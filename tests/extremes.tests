@@ -2,9 +2,8 @@
 import arrivals { Batch, Delay, Model, Piece, Rate, Source, Trigger }
 import random
 
-import ./helpers { Kind, is_plausible, run }
+import ./helpers { Kind, end_of_time, is_plausible, run }
 
-const end_of_time = (1 << 60) * 1us
 const heights: List<F64> = [0.0, -0.0, 5e-324, 1e-300, 1e-18, 1e-9, 1e-3, 1.0, 1e9, 1e100]
 const lengths: List<Duration> = [2us, 3us, 1ms, 1s, 1h, (1 << 53) * 1us, end_of_time / 4]
 
@@ -45,7 +44,7 @@ test "a delay is spread over all of its range, however wide that is" {
   source = Source { kind: Kind.visit, rate: Rate.once([:flat(1000.0, 1s)]) }
   delay = Delay.between(0s, limit)
   all = run(
-    Model([source], [Trigger { parent: :visit, child: :click, strength: 2.0, delay }]),
+    Model<Kind>([source], [Trigger { parent: :visit, child: :click, strength: 2.0, delay }]),
     seed: 1,
   ).list()
   waits = all.filter_map(event => (event.time - all[try event.parent()].time).micros())

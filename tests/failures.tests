@@ -2,8 +2,8 @@
 import arrivals { Batch, Chance, Delay, Event, Model, Policy, Problem, Rate, Source, Trigger }
 import random
 
-import ./helpers { is_plausible }
-import ./service { Call, calls, calls_on_success, outage, requests, run }
+import ./helpers { is_plausible, run }
+import ./service { Call, calls, calls_on_success, outage, requests }
 
 fn failing(kind: Call, chance: Chance) -> Policy<Call> { Policy { kind, chance } }
 

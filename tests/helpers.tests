@@ -5,7 +5,10 @@ import random
 
 pub type Kind = visit | click | retry
 
-pub fn run(model: Model<Kind>, seed: Int) -> Events<Kind> {
+// The longest Duration. It's written out again here, so that the tests don't trust the package's.
+pub const end_of_time = (1 << 60) * 1us
+
+pub fn run<K: Owned + Copy + Key>(model: Model<K>, seed: Int) -> Events<K> {
   var rng = random.new(seed)
   model.events(edit rng)
 }

@@ -1,14 +1,8 @@
 // Clients that keep trying until they get through.
-import arrivals { Chance, Delay, Event, Model, Policy, Problem, Rate, Source }
+import arrivals { Chance, Delay, Event, Model, Policy, Problem }
 
-import ./helpers { has_exponential_tail, is_plausible }
-import ./service { Call, backoff, calls, calls_on_success, outage, persistent, requests, run }
-
-const end_of_time = (1 << 60) * 1us
-
-fn steady(per_second: F64, policy: Policy<Call>) -> Model<Call> {
-  Model([Source { kind: Call.request, rate: Rate.constant(per_second) }], [], [policy])
-}
+import ./helpers { end_of_time, has_exponential_tail, is_plausible, run }
+import ./service { Call, backoff, calls, calls_on_success, outage, persistent, requests, steady }
 
 fn bursts_in(all: [Event<Call>]) -> List<List<Event<Call>>> {
   all.group_by(event => event.root).values()
@@ -35,12 +29,7 @@ test "the backlog climbs all through an outage, and every request is served afte
   var events = run(steady(1000.0, persistent(outage())), seed: 1)
   all = events.until(100s)
   expect all.all(event => event.attempt == 1 or 61s <= event.time < 94s)
-
-  var counts = List.filled(100, 0)
-  for event in all { counts[event.time.seconds()] += 1 }
-  for second, count in counts {
-    expect is_plausible(count, mean_in_second(second), variance: mean_in_second(second))
-  }
+  service.expect_counts_by_second(all, mean_in_second)
 
   bursts = bursts_in(all)
   expect bursts.all(burst => ends_in_its_one_success(burst))
@@ -62,16 +51,12 @@ test "the backlog climbs all through an outage, and every request is served afte
 test "the mark leaves the spontaneous events' times, and their expected number, as they were" {
   (marked, plain) = (steady(1000.0, persistent(outage())), steady(1000.0, backoff(outage())))
   expect marked.expected_spontaneous(0s, 100s) == plain.expected_spontaneous(0s, 100s)
-
-  var events = run(marked, seed: 2), plain_events = run(plain, seed: 2)
-  expect events.until(100s).filter(event => event.parent() is none).map(event => event.time)
-    == plain_events.until(100s).filter(event => event.parent() is none).map(event => event.time)
+  expect service.spontaneous_times(marked, seed: 2) == service.spontaneous_times(plain, seed: 2)
 }
 
 test "a backlog is the same if it's read in several windows" {
   model = steady(1000.0, persistent(outage()))
-  var in_parts = run(model, seed: 3), at_once = run(model, seed: 3)
-  expect [60s, 71s, 90s, 100s].flat_map(end => in_parts.until(end)) == at_once.until(100s)
+  service.expect_same_in_windows(model, seed: 3, ends: [60s, 71s, 90s, 100s])
 }
 
 test "if half of all attempts fail, a request makes two on average" {
@@ -162,13 +147,8 @@ test "the mark belongs to one policy" {
   queries = all.filter(event => event.kind == :query)
   expect queries.size > 0 and queries.all(query => query.failed)
 
-  children = queries.group_by(query => query.parent() else never)
-  for query in queries.filter(query => query.cause is :provoked(_, _)) {
-    [second] = children[query.id] else panic("a query wasn't retried once")
-    [third] = children[second.id] else panic("a query's retry wasn't retried once")
-    expect [query.attempt, second.attempt, third.attempt] == [1, 2, 3]
-      and not children.has(third.id)
-  }
+  first_attempts = queries.filter(query => query.cause is :provoked(_, _))
+  service.expect_two_retries_each(first_attempts, among: queries)
 }
 
 test "a client stops trying when time ends" {

@@ -1,10 +1,10 @@
 // How failed attempts are retried.
 import arrivals { Batch, Chance, Delay, Model, Policy, Rate, Source, Trigger }
 
-import ./helpers { has_exponential_tail, is_plausible }
-import ./service { Call, backoff, both_layers_down, calls, calls_on_success, outage, requests, run }
-
-const end_of_time = (1 << 60) * 1us
+import ./helpers { end_of_time, has_exponential_tail, is_plausible, run }
+import ./service {
+  Call, backoff, both_layers_down, calls, calls_on_success, outage, requests, steady,
+}
 
 test "if everything fails, each burst is four requests that back off" {
   model = Model([requests(100.0, 10s)], [], [backoff(Chance.constant(1.0))])
@@ -43,10 +43,6 @@ test "a retry that ties with other children goes by its parent, and follows that
   expect causes == [:provoked(0, 0), :retry(0, 0), :provoked(1, 0), :retry(1, 0)]
 }
 
-fn steady_with_outage() -> Model<Call> {
-  Model([Source { kind: Call.request, rate: Rate.constant(1000.0) }], [], [backoff(outage())])
-}
-
 table mean_in_second(second: Int) -> F64 {
   61..=62 => 2000.0
   63..=66 => 3000.0
@@ -57,16 +53,11 @@ table mean_in_second(second: Int) -> F64 {
 }
 
 test "an outage piles up retries, which drain once it ends" {
-  var events = run(steady_with_outage(), seed: 4)
+  var events = run(steady(1000.0, backoff(outage())), seed: 4)
   all = events.until(100s)
   expect all.all(event => event.failed == (60s <= event.time < 90s))
   expect all.all(event => event.attempt == 1 or 61s <= event.time < 94s)
-
-  var counts = List.filled(100, 0)
-  for event in all { counts[event.time.seconds()] += 1 }
-  for second, count in counts {
-    expect is_plausible(count, mean_in_second(second), variance: mean_in_second(second))
-  }
+  service.expect_counts_by_second(all, mean_in_second)
 
   gave_up = all.filter(event => event.attempt == 4 and event.failed)
   doomed = all.filter(event => event.attempt == 1 and 60s <= event.time < 83s)
@@ -74,18 +65,18 @@ test "an outage piles up retries, which drain once it ends" {
 }
 
 test "an outage leaves the spontaneous events' times, and their expected number, as they were" {
-  model = steady_with_outage()
+  model = steady(1000.0, backoff(outage()))
   plain = Model(model.sources)
   expect model.expected_spontaneous(0s, 100s) == plain.expected_spontaneous(0s, 100s)
 
-  var events = run(model, seed: 5), plain_events = run(plain, seed: 5)
-  expect events.until(100s).filter(event => event.parent() is none).map(event => event.time)
+  var plain_events = run(plain, seed: 5)
+  expect service.spontaneous_times(model, seed: 5)
     == plain_events.until(100s).map(event => event.time)
 }
 
 test "an outage is the same if it's read in several windows" {
-  var in_parts = run(steady_with_outage(), seed: 6), at_once = run(steady_with_outage(), seed: 6)
-  expect [60s, 61s, 90s, 100s].flat_map(end => in_parts.until(end)) == at_once.until(100s)
+  model = steady(1000.0, backoff(outage()))
+  service.expect_same_in_windows(model, seed: 6, ends: [60s, 61s, 90s, 100s])
 }
 
 test "each attempt fails independently of the one before" {
@@ -124,16 +115,9 @@ test "retries multiply through the layers of a service" {
   expect is_plausible(queries.size, 12.0 * F64(bursts.size), variance: 36.0 * F64(bursts.size))
 
   // A query starts again from attempt 1, even if its request is on its last.
-  children = queries.group_by(query => query.parent() else never)
   late = queries.filter(query => query.parent() is some(id) and all[id].attempt == 4)
   expect late.size > 0
-  for query in late {
-    [second] = children[query.id] else panic("a query wasn't retried once")
-    [third] = children[second.id] else panic("a query's retry wasn't retried once")
-    expect [query.attempt, second.attempt, third.attempt] == [1, 2, 3]
-      and not children.has(third.id)
-    expect third.cause == :retry(parent: second.id, policy: 1)
-  }
+  service.expect_two_retries_each(late, among: queries)
 }
 
 // How long each retry waited, among about 20,000 requests of which half fail.

@@ -2,7 +2,7 @@
 import arrivals { Batch, Chance, Delay, Events, Model, Policy, Rate, Source, Trigger }
 import random
 
-import ./helpers { Kind }
+import ./helpers { Kind, run }
 
 test "a model without policies gives the runs that it always has" {
   sources = [
@@ -92,8 +92,7 @@ test "kinds that differ only in the value that they hold are kept apart" {
     == [20.0, 60.0, 0.0]
   expect model.expected_spontaneous(0s, 10s) == 80.0
 
-  var rng = random.new(7)
-  var events = model.events(edit rng)
+  var events = run(model, seed: 7)
   all = events.until(10s)
   families = all.filter_map(event => (all[try event.parent()].kind, event.kind))
   expect all.size == 145 and families == List.filled(71, (Page.item(1), Page.item(2)))
@@ -117,8 +116,7 @@ fn run_of_everything() -> Events<Text> {
     keep_trying: true,
   }
 
-  var rng = random.new(7)
-  Model([source], [trigger], [policy]).events(edit rng)
+  run(Model([source], [trigger], [policy]), seed: 7)
 }
 
 test "a model whose clients keep trying gives the run that it always has" {
