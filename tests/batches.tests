@@ -77,9 +77,3 @@ test "one bad weight is refused" {
     (2, each(-1.0, F64.nan(), F64.infinity())),
   ]) fails :bad_batch_weights
 }
-
-test "a batch drawn from 300,000 recorded sizes doesn't slow a run to a crawl" {
-  recorded = Batch.weighted(List.filled_by(300_000, i => (1 + i % 3, 1.0)))
-  var events = run(batches_of(recorded), seed: 4)
-  expect is_plausible(events.until(5000h).size, 360_000.0, variance: 840_000.0)
-}

@@ -91,13 +91,6 @@ test "marking a trigger changes nothing if its parent never fails" {
   expect run(marked, seed: 7).list() == run(plain, seed: 7).list()
 }
 
-// A run that did would use up the test's steps.
-test "a failure doesn't read through 100,000 triggers that need a success" {
-  triggers = List.filled(100_000, calls_on_success(:request, :query, 1.0))
-  model = Model([requests(1000.0, 100s)], triggers, [failing(:request, Chance.constant(1.0))])
-  expect is_plausible(run(model, seed: 8).count(), 100_000.0, variance: 100_000.0)
-}
-
 test "two policies for one kind are refused" {
   policies = [failing(:request, outage()), failing(:query, outage()), failing(:request, outage())]
   expect Model([], [], policies[..2]) succeeds

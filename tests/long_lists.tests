@@ -1,9 +1,10 @@
 // However long a list in a model is, neither an event nor an expected number may have to read all
 // of it. Code that did would use up a test's steps here.
-import arrivals { Batch, Delay, Event, Model, Piece, Rate, Source, Trigger }
+import arrivals { Batch, Chance, Delay, Event, Model, Piece, Policy, Rate, Source, Trigger }
 import random
 
-import ./helpers { is_plausible }
+import ./helpers { is_plausible, run }
+import ./service { Call, backoff, calls_on_success, requests }
 
 const entries = 250_000
 
@@ -107,4 +108,41 @@ test "any window of many pieces expects the area under it, in good time" {
     expect rate.expected(from * 500ms, to * 500ms)
       .is_near(F64(quiet) + F64(loud) * 0.5e100, F64(loud) * 1e88)
   }
+}
+
+test "a batch drawn from 300,000 recorded sizes doesn't slow a run to a crawl" {
+  recorded = Batch.weighted(List.filled_by(300_000, i => (1 + i % 3, 1.0)))
+  source = Source { kind: 0, rate: Rate.constant(0.01), batch: recorded }
+  var events = run(Model([source]), seed: 4)
+  expect is_plausible(events.until(5000h).size, 360_000.0, variance: 840_000.0)
+}
+
+test "a page that provokes one of 100,000 items doesn't slow a run to a crawl" {
+  triggers = List.filled_by(100_000, i => Trigger {
+    parent: 0,
+    child: i + 1,
+    strength: 0.000_01,
+    delay: Delay.exactly(0s),
+  })
+
+  var events = run(Model([Source { kind: 0, rate: Rate.constant(1000.0) }], triggers), seed: 12)
+  expect is_plausible(events.until(100s).size, 200_000.0, variance: 500_000.0)
+}
+
+test "a failure doesn't read through 100,000 triggers that need a success" {
+  triggers = List.filled(100_000, calls_on_success(:request, :query, 1.0))
+  policy = Policy { kind: Call.request, chance: Chance.constant(1.0) }
+  model = Model([requests(1000.0, 100s)], triggers, [policy])
+  expect is_plausible(run(model, seed: 8).count(), 100_000.0, variance: 100_000.0)
+}
+
+test "all of a long list of delays is used, in good time" {
+  policy = Policy {
+    ..backoff(Chance.constant(1.0)),
+    delays: List.filled(100_000, Delay.exactly(0s)),
+  }
+
+  var events = run(Model([requests(1.0, 1m)], [], [policy]), seed: 12)
+  time = events.next_time() else panic("no events")
+  expect events.until(time + 1us).map(event => event.attempt) == List.filled_by(100_001, i => i + 1)
 }

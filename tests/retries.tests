@@ -145,14 +145,3 @@ test "a retry comes just if it's due before the end of time" {
   expect all.filter_map(event => event.parent())
     == all.filter(event => event.time < 5us).map(event => event.id)
 }
-
-test "all of a long list of delays is used, in good time" {
-  policy = Policy {
-    ..backoff(Chance.constant(1.0)),
-    delays: List.filled(100_000, Delay.exactly(0s)),
-  }
-
-  var events = run(Model([requests(1.0, 1m)], [], [policy]), seed: 12)
-  time = events.next_time() else panic("no events")
-  expect events.until(time + 1us).map(event => event.attempt) == List.filled_by(100_001, i => i + 1)
-}

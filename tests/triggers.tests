@@ -1,5 +1,4 @@
 import arrivals { Batch, Delay, Model, Problem, Rate, Source, Trigger }
-import random
 
 import ./helpers { Kind, has_exponential_tail, is_plausible, run }
 
@@ -174,19 +173,6 @@ test "a kind can be a Text" {
     [Trigger { parent: "ping", child: "pong", strength: 1.0, delay: Delay.exactly(1s) }],
   )
   expect model.expected_spontaneous(0s, 1h, kind: "ping") == 0.0
-}
-
-test "a page that provokes one of 100,000 items doesn't slow a run to a crawl" {
-  triggers = List.filled_by(100_000, i => Trigger {
-    parent: 0,
-    child: i + 1,
-    strength: 0.000_01,
-    delay: Delay.exactly(0s),
-  })
-
-  var rng = random.new(12)
-  var events = Model([Source { kind: 0, rate: Rate.constant(1000.0) }], triggers).events(edit rng)
-  expect is_plausible(events.until(100s).size, 200_000.0, variance: 500_000.0)
 }
 
 // The huge brood is due after the others have all come.
