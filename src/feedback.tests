@@ -2,23 +2,14 @@ import random
 
 import ./delay { Delay }
 
-fn links_of(triples: [(Size, Size, F64)]) -> List<Link> {
-  triples.map(((parent, child, strength)) => Link { parent, child, strength })
-}
+// A parent, a child and a strength.
+type Triple = (Size, Size, F64)
 
-fn runaway_among(links: [Link]) -> List<Size>? {
+fn runaway(triples: [Triple]) -> List<Size>? {
   delay = Delay.exactly(1s)
-  triggers = links.map(link => Trigger {
-    parent: link.parent,
-    child: link.child,
-    strength: link.strength,
-    delay,
-  })
-
+  triggers = triples.map(((parent, child, strength)) => Trigger { parent, child, strength, delay })
   find_runaway(triggers, Policies<Size>.new([])).map(kinds => kinds.sorted())
 }
-
-fn runaway(triples: [(Size, Size, F64)]) -> List<Size>? { runaway_among(links_of(triples)) }
 
 test "a kind that provokes itself must provoke less than one" {
   expect runaway([(0, 0, each(0.0, 0.5, 0.999_999_99))]) is none
@@ -53,9 +44,9 @@ test "a loop whose product underflows along the way is still refused" {
 
 // The plain version: whether an event of any kind expects almost no descendants after 2^30
 // generations. It's exact for a few kinds whose strengths are in tenths.
-fn fades_away(links: [Link]) -> Bool {
+fn fades_away(triples: [Triple]) -> Bool {
   var descendants = [[0.0; 4]; 4]
-  for link in links { descendants[link.parent][link.child] += link.strength }
+  for (parent, child, strength) in triples { descendants[parent][child] += strength }
   for _ in 0..30 {
     var squared = [[0.0; 4]; 4]
     for a in 0..4 {
@@ -74,13 +65,11 @@ test "it refuses just the feedback that never fades away" (seed: Int) {
   var rng = random.new(seed)
   for _ in 0..20 {
     most_tenths = rng.between(3, 30)
-    links = List.filled_by(rng.below(12), _ => Link {
-      parent: rng.below(4),
-      child: rng.below(4),
-      strength: F64(rng.between(0, most_tenths)) / 10.0,
+    triples: List<Triple> = List.filled_by(rng.below(12), _ => {
+      (rng.below(4), rng.below(4), F64(rng.between(0, most_tenths)) / 10.0)
     })
 
-    expect (runaway_among(links) is none) == fades_away(links)
+    expect (runaway(triples) is none) == fades_away(triples)
   }
 }
 
@@ -91,15 +80,15 @@ test "it finds the tipping point among many kinds" (seed: Int) {
   gain = each(0.999_999_99, 1.0)
   count = rng.between(1, 30)
   units = List.filled_by(count, _ => (10.0).powi(rng.between(-20, 20)))
-  var links = List<Link>()
+  var triples = List<Triple>()
   for parent in 0..count {
     for _ in 0..3 {
       child = rng.below(count)
-      links.push(Link { parent, child, strength: gain / 3.0 * units[parent] / units[child] })
+      triples.push((parent, child, gain / 3.0 * units[parent] / units[child]))
     }
   }
 
-  expect (runaway_among(links) is none) == (gain < 1.0)
+  expect (runaway(triples) is none) == (gain < 1.0)
 }
 
 // The same for a loop that's sparse enough to be counted by generations. Counting decides the outer
@@ -109,14 +98,14 @@ test "it finds the tipping point of a sparse loop" (seed: Int) {
   gain = each(0.95, 0.999_999_99, 1.0, 1.05)
   (count, spread) = (70, each(0, 1, 100))
   units = List.filled_by(count, _ => (10.0).powi(rng.between(-spread, spread)))
-  var links = List<Link>()
+  var triples = List<Triple>()
   for parent in 0..count {
     for child in [(parent + 1) % count, rng.below(count)] {
-      links.push(Link { parent, child, strength: gain / 2.0 * units[parent] / units[child] })
+      triples.push((parent, child, gain / 2.0 * units[parent] / units[child]))
     }
   }
 
-  expect (runaway_among(links) is none) == (gain < 1.0)
+  expect (runaway(triples) is none) == (gain < 1.0)
 }
 
 test "a long ring whose product is out of a float's range along the way is still refused" {
