@@ -3,7 +3,7 @@
 import arrivals { Events, Model }
 import random
 
-pub type Kind = visit | click | retry
+pub type Kind = visit | click | comment
 
 // The longest Duration. It's written out again here, so that the tests don't trust the package's.
 pub const end_of_time = (1 << 60) * 1us

@@ -15,20 +15,22 @@ fn model_of(links: [(Kind, Kind, F64)]) -> Model<Kind> {
   Model([Source { kind: Kind.visit, rate: Rate.constant(1.0) }], triggers)
 }
 
-test "a retry must provoke less than one retry" {
-  expect model_of([(:retry, :retry, each(0.0, 0.5, 0.999_999_99))]) succeeds
+test "a comment must provoke less than one comment" {
+  expect model_of([(:comment, :comment, each(0.0, 0.5, 0.999_999_99))]) succeeds
   too_strong = each(0.999_999_999_1, 1.0, 1.5, F64.max_value())
-  expect model_of([(:retry, :retry, too_strong)]) fails :runaway(["retry"])
+  expect model_of([(:comment, :comment, too_strong)]) fails :runaway(["comment"])
 }
 
 test "triggers between the same kinds add up" {
-  expect model_of([(:retry, :retry, 0.6), (:retry, :retry, 0.3)]) succeeds
-  expect model_of([(:retry, :retry, 0.6), (:retry, :retry, 0.6)]) fails :runaway(["retry"])
+  expect model_of([(:comment, :comment, 0.6), (:comment, :comment, 0.3)]) succeeds
+  expect model_of([(:comment, :comment, 0.6), (:comment, :comment, 0.6)]) fails :runaway([
+    "comment",
+  ])
   expect model_of([
-    (:retry, :retry, 0.7),
-    (:retry, :retry, 0.2),
-    (:retry, :retry, 0.1),
-  ]) fails :runaway(["retry"])
+    (:comment, :comment, 0.7),
+    (:comment, :comment, 0.2),
+    (:comment, :comment, 0.1),
+  ]) fails :runaway(["comment"])
   expect model_of([
     (:visit, :click, 1.0),
     (:click, :visit, 0.6),

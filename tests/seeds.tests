@@ -12,7 +12,7 @@ test "a model without policies gives the runs that it always has" {
 
   triggers: List<Trigger<Kind>> = [
     Trigger { parent: :visit, child: :click, strength: 1.5, delay: Delay.between(1s, 5s) },
-    Trigger { parent: :visit, child: :retry, strength: 0.2, delay: Delay.exactly(0s) },
+    Trigger { parent: :visit, child: :comment, strength: 0.2, delay: Delay.exactly(0s) },
     Trigger { parent: :click, child: :visit, strength: 0.4, delay: Delay.exponential(2s) },
   ]
 
@@ -68,13 +68,13 @@ test "a model whose chances are 0 for only part of the time gives the runs that 
   policies: List<Policy<Kind>> = [
     Policy { kind: :visit, chance: Chance.constant(0.5), delays, keep_trying: true },
     Policy { kind: :click, chance: Chance.once([:flat(0.0, 60s), :flat(1.0, 30s)]), delays },
-    Policy { kind: :retry, chance: Chance([:flat(0.0, 1h)], [:slope(0.0, 5e-324, 1s)]) },
+    Policy { kind: :comment, chance: Chance([:flat(0.0, 1h)], [:slope(0.0, 5e-324, 1s)]) },
   ]
 
   var rng = random.new(7)
   event = Model(sources, [], policies).events(edit rng).get(5000) else panic("the run ended")
   expect "{event.time.micros()} {event.kind} {event.cause} {event.root} {event.failed}"
-    == "247448645 retry spontaneous(2) 5000 false"
+    == "247448645 comment spontaneous(2) 5000 false"
 }
 
 type Page = home | item(Int)

@@ -62,7 +62,7 @@ test "the expected number is for one kind or for all" {
   model = two_sources()
   expect model.expected_spontaneous(0s, 10s) == 250.0
   expect model.expected_spontaneous(0s, 10s, kind: :click) == 50.0
-  expect model.expected_spontaneous(0s, 10s, kind: :retry) == 0.0
+  expect model.expected_spontaneous(0s, 10s, kind: :comment) == 0.0
 }
 
 test "the expected number for a kind counts every source of that kind" {

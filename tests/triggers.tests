@@ -17,14 +17,14 @@ test "each trigger gives each parent a Poisson number of children" {
       [visits()],
       [
         trigger(:visit, :click, 2.0, Delay.exponential(1s)),
-        trigger(:visit, :retry, 0.0, Delay.exactly(0s)),
-        trigger(:visit, :retry, 0.5, Delay.exactly(1m)),
+        trigger(:visit, :comment, 0.0, Delay.exactly(0s)),
+        trigger(:visit, :comment, 0.5, Delay.exactly(1m)),
       ],
     ),
     seed: 1,
   ).list()
 
-  (kind, strength) = each((Kind.click, 2.0), (Kind.retry, 0.5))
+  (kind, strength) = each((Kind.click, 2.0), (Kind.comment, 0.5))
   var brood_sizes = Map<Int, Int>()
   for event in all {
     if event.kind == :visit { brood_sizes[event.id] = 0 }
@@ -153,13 +153,13 @@ test "feedback that would grow forever is refused, and its kinds are named" {
   delay = Delay.exactly(1s)
   triggers = [
     trigger(:visit, :click, 3.0, delay),
-    trigger(:click, :retry, 0.5, delay),
-    trigger(:retry, :click, 2.0, delay),
+    trigger(:click, :comment, 0.5, delay),
+    trigger(:comment, :click, 2.0, delay),
   ]
-  expect Model([visits()], triggers) fails :runaway(["click", "retry"])
+  expect Model([visits()], triggers) fails :runaway(["click", "comment"])
   expect Model([], triggers) fails :runaway(_)
-  expect "{Problem.runaway(["click", "retry"])}"
-    == "the feedback through click, retry would grow forever"
+  expect "{Problem.runaway(["click", "comment"])}"
+    == "the feedback through click, comment would grow forever"
 }
 
 test "a strength that's out of range is refused" {
@@ -178,7 +178,7 @@ test "a kind can be a Text" {
 // The huge brood is due after the others have all come.
 test "a trigger keeps its strength and its delay after a huge one" {
   huge = trigger(:visit, :click, each(50.0, 1e17, F64.max_value()), Delay.exactly(1h))
-  small = trigger(:visit, :retry, 0.5, Delay.between(0s, 1s))
+  small = trigger(:visit, :comment, 0.5, Delay.between(0s, 1s))
   var events = run(Model([visits()], [huge, huge, small]), seed: 13)
   all = events.until(1m)
   waits = all.filter_map(event => event.time - all[try event.parent()].time)
