@@ -1,6 +1,5 @@
 // A chance of failing over all of time. It's a rate whose heights are from 0 to 1.
 
-import ./delay { Delay }
 import ./pieces { are_valid, stay_under }
 import ./problem { Problem }
 import ./rate { Rate }
@@ -9,7 +8,7 @@ import ./span { Piece }
 internal type Probability = F64 where 0.0 <= it <= 1.0
 
 pub type Chance {
-  heights: Rate,
+  internal readonly heights: Rate,
   internal readonly peak: Probability,  // The greatest height that its pieces name.
 }
   claim every time: Duration {
@@ -54,9 +53,6 @@ pub fn Chance.repeating(pieces: [Piece]) -> Chance fails Problem {
 // The chance at this time. Where two pieces meet, the later one applies.
 pub fn Chance.at(self, time: Duration) -> F64 { @heights.at(time) }
 
-// Whether there's a time from which every attempt would fail, if this delay were used forever.
-internal fn Chance.can_trap(self, delay: Delay) -> Bool { @heights.can_stay_at_one(delay.step()) }
-
 // The greatest height that these pieces name. It fails if any isn't from 0 to 1.
 fn peak_of(pieces: [Piece]) -> Probability fails Problem {
   claim succeeds == stay_under(pieces, 1.0)
@@ -83,7 +79,7 @@ spec fn are_chances(pieces: [Piece]) -> Bool { are_valid(pieces) and stay_under(
 spec fn Chance.follows(self, opening: [Piece], cycle: [Piece]) -> Bool {
   @heights.follows(opening, cycle)
     and @heights.keeps_certainty(opening, cycle)
-    and @heights.keeps_dead_ends(opening, cycle)
+    and @heights.is_made_of(opening, cycle)
     and stay_under(opening, @peak)
     and stay_under(cycle, @peak)
 }

@@ -2,6 +2,7 @@
 
 import random
 
+import ./endless_retries { retries_can_be_endless }
 import ./events { Events }
 import ./feedback { find_runaway }
 import ./policy { Policies, Policy, policy_index }
@@ -23,7 +24,7 @@ pub type Model<Kind: Owned + Copy + Key> {
   claim every index, policy in @policies { policy_index(policy.kind, @policies) == index }
   claim every policy in @policies {
     if policy.keep_trying {
-      policy.delays.last() is some(last) and not policy.chance.can_trap(last)
+      policy.delays.last() is some(last) and not retries_can_be_endless(policy.chance, last)
     }
   }
   claim dies_out(@triggers, @policies)
@@ -52,7 +53,7 @@ pub fn Model.new<Kind: Owned + Copy + Key + Shown>(
     if by_kind.find(policy.kind) != index { fail :duplicate_policy("{policy.kind}") }
     if policy.keep_trying {
       last = policy.delays.last() else fail :no_delay_to_repeat("{policy.kind}")
-      if policy.chance.can_trap(last) { fail :endless_retries("{policy.kind}") }
+      if retries_can_be_endless(policy.chance, last) { fail :endless_retries("{policy.kind}") }
     }
   }
 

@@ -44,9 +44,14 @@ internal spec fn is_certain_once(pieces: [Piece], time: Int) -> Bool {
   offset < length_of(last) and stays_within(last, 1.0, 1.0)
 }
 
-// Whether a client could never get past a piece that's 1 from end to end, because the cycle has no
-// other, or because it doesn't wait between attempts.
-internal spec fn is_dead_end(opening: [Piece], cycle: [Piece], waits: Bool) -> Bool {
+// The plain cases of endless retries, which endless_retries.stet is proved to find. A client could
+// never get past a piece that's 1 from end to end, because the cycle has no other, or because it
+// doesn't wait between attempts.
+internal spec fn retries_are_plainly_endless(
+  opening: [Piece],
+  cycle: [Piece],
+  waits: Bool,
+) -> Bool {
   if waits {
     cycle.size > 0 and every piece in cycle { stays_within(piece, 1.0, 1.0) }
   } else {

@@ -7,7 +7,7 @@ import ./delay { Delay }
 import ./event { Event }
 import ./events { Events, retry_is_not_lost }
 import ./model { Model }
-import ./pieces { is_busy, is_certain, is_dead_end }
+import ./pieces { is_busy, is_certain, retries_are_plainly_endless }
 import ./rate { Rate }
 import ./source { Source }
 import ./span { Piece }
@@ -192,7 +192,7 @@ pub fn keep_trying_from_pieces(
 ) -> Model<Int> {
   require policy < model.policies.size
 
-  claim if is_dead_end(opening, cycle, waits: not last.is_instant()) { fails }
+  claim if retries_are_plainly_endless(opening, cycle, waits: not last.is_instant()) { fails }
 
   var policies = copy model.policies
   policies[policy].keep_trying = true

@@ -1,13 +1,12 @@
 // A rate over all of time: an opening that's played once, and then a cycle that repeats.
 
-import ./delay { Wait }
-import ./pieces { are_valid, is_busy, is_certain, is_dead_end }
+import ./pieces { are_valid, is_busy, is_certain }
 import ./problem { Problem }
 import ./span { Piece, end_of_time }
 import ./track { Track, one_where_pieces_are, zero_where_pieces_are }
 
 // Its copies share its tracks, so it can be given to any number of sources.
-pub type Rate { opening: Frozen<Track>, cycle: Frozen<Track> }
+pub type Rate { internal readonly opening: Frozen<Track>, internal readonly cycle: Frozen<Track> }
 
 // Plays the opening pieces once, and then repeats the cycle forever. Either list may be empty. With
 // no cycle, the rate is zero after the opening.
@@ -15,7 +14,7 @@ pub fn Rate.new(opening: [Piece], cycle: [Piece]) -> Rate fails Problem {
   claim succeeds == (are_valid(opening) and are_valid(cycle))
   claim if succeeds { result.follows(opening, cycle) }
   claim if succeeds { result.keeps_certainty(opening, cycle) }
-  claim if succeeds { result.keeps_dead_ends(opening, cycle) }
+  claim if succeeds { result.is_made_of(opening, cycle) }
 
   rate = Rate { opening: Frozen.of(Track(opening)), cycle: Frozen.of(Track(cycle)) }
   prove every time: Duration {
@@ -101,12 +100,6 @@ fn expected_in_laps(cycle: Track, from: Duration, to: Duration) -> F64 {
     + cycle.expected(0s, to % length)
 }
 
-// Whether steps of this length, from some time, would never land below 1. Any step but 0s leaves
-// the opening in the end.
-internal fn Rate.can_stay_at_one(self, step: Wait) -> Bool {
-  @cycle.can_stay_at_one(step) or (step == 0s and @opening.can_stay_at_one(step))
-}
-
 // A lap lasts at least a microsecond, so time ends before these run out.
 type Lap = Int where 0 <= it <= 1 << 60
 
@@ -163,11 +156,7 @@ internal spec fn Rate.keeps_certainty(self, opening: [Piece], cycle: [Piece]) ->
   }
 }
 
-// Whether its tracks are plain traps wherever these pieces are a dead end.
-internal spec fn Rate.keeps_dead_ends(self, opening: [Piece], cycle: [Piece]) -> Bool {
-  every step: Duration {
-    if is_dead_end(opening, cycle, waits: step != 0s) {
-      @cycle.is_plain_trap(step) or (step == 0s and @opening.is_plain_trap(step))
-    }
-  }
+// Whether its tracks have a span for each of these pieces, and no other.
+internal spec fn Rate.is_made_of(self, opening: [Piece], cycle: [Piece]) -> Bool {
+  @opening.follows(opening) and @cycle.follows(cycle)
 }

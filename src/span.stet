@@ -19,8 +19,8 @@ pub type Piece = flat(rate: F64, length: Duration) | slope(from: F64, to: F64, l
 internal type Span {
   internal readonly start: Duration,
   internal readonly end: Duration,
-  from: F64,
-  to: F64,
+  internal readonly from: F64,
+  internal readonly to: F64,
 } where 0s <= start < end < end_of_time
   claim @from == @to or @end - @start >= 2us
 
@@ -62,22 +62,6 @@ internal fn Span.rate_at(self, time: Duration) -> F64 {
   // A rate that's too small for a float mustn't be reported as zero.
   rate = @height_at(time)
   if rate > 0.0 { rate } else { smallest_positive }
-}
-
-// The start and the end of the part that's below 1, which may be empty. It's searched for, since a
-// slope can round to 1 for longer than an instant.
-internal fn Span.part_below_one(self) -> (Duration, Duration) {
-  claim @start <= result.0 <= result.1 <= @end
-  claim if @is_certain() { result.0 == result.1 }
-
-  if @from == @to {
-    return (@start, if @from < 1.0 { @end } else { @start })
-  }
-
-  rises = @from <= @to
-  length = (@end - @start).micros()
-  turn = @start + length.partition_point(i => (@rate_at(@start + i * 1us) < 1.0) == rises) * 1us
-  if rises { (@start, turn) } else { (turn, @end) }
 }
 
 // The expected number of arrivals in the part of a window that this span covers.
@@ -131,6 +115,3 @@ internal spec fn Span.follows(self, piece: Piece) -> Bool {
     :slope(from, to, _) => @from == from and @to == to
   }
 }
-
-// Whether this span is 1 from end to end.
-internal spec fn Span.is_certain(self) -> Bool { @from == 1.0 and @to == 1.0 }

@@ -1,6 +1,5 @@
 // Pieces laid end to end, once.
 
-import ./delay { Wait }
 import ./pieces { are_valid, is_busy_in, is_busy_once, is_certain_once, is_valid, total_length }
 import ./problem { Problem }
 import ./span { Piece, Span, end_of_time }
@@ -8,7 +7,7 @@ import ./sums { Sums }
 
 // Its times count from its own start. Its rate is zero outside its spans.
 internal type Track {
-  spans: List<Span>,
+  internal readonly spans: List<Span>,
   totals: List<F64>,  // The expected number of arrivals before each span, and then in all.
   areas: Sums,        // The expected number in each span.
   internal readonly length: Duration,
@@ -68,77 +67,6 @@ internal fn Track.time_at(self, area: F64) -> Duration {
   @spans[next - 1].time_at((area - before) / (after - before))
 }
 
-// Whether steps of this length, from some time, would never land below 1 if the track repeated.
-//
-// In the end they land on every time that's a multiple of `period` from the first. So each part
-// that's below 1 is wrapped around one period, and any gap between those parts is such a time.
-internal fn Track.can_stay_at_one(self, step: Wait) -> Bool {
-  claim if @is_plain_trap(step) { result }
-
-  if @length == 0s { return false }
-
-  period = @length.micros().gcd(step.micros())
-  prove if step == 0s { period == @length.micros() }
-
-  // The first few spans usually close every gap, so policies that share a track needn't each read
-  // all of it.
-  var count = 1
-  while count < @spans.size {
-    decreases @spans.size - count
-
-    if not @leaves_gap(count, period) { return false }
-    count *= 2
-  }
-
-  @leaves_gap(@spans.size, period)
-}
-
-// Whether the parts of the first few spans that are below 1 leave any of a period uncovered.
-fn Track.leaves_gap(self, count: Size, period: Int) -> Bool {
-  require count <= @spans.size, period > 0
-
-  claim if every span in @spans { span.is_certain() } { result }
-  claim if period == @length.micros() and any span in @spans { span.is_certain() } { result }
-
-  parts = @spans[..count].map(span => {
-    (from, to) = span.part_below_one()
-    start = from.micros() % period
-    (start, start + (to - from).micros())
-  })
-
-  prove if period == @length.micros() {
-    every span in @spans {
-      if span.is_certain() { is_gap(span.start.micros(), parts, period) }
-    }
-  }
-
-  has_gap(parts, period)
-}
-
-// Whether these parts leave any of a period uncovered. Each starts within it, and what runs past
-// its end covers its beginning.
-fn has_gap(parts: [(Int, Int)], period: Int) -> Bool {
-  require period > 0, every part in parts { part.1 >= 0 }
-
-  claim every point: Int {
-    if is_gap(point, parts, period) { result }
-  }
-
-  var covered = 0
-  for (_, end) in parts { covered = max(covered, end - period) }
-
-  for (start, end) in parts.sorted() {
-    invariant every point: Int {
-      if is_gap(point, parts, period) { covered <= point }
-    }
-
-    if start > covered { return true }
-    covered = max(covered, end)
-  }
-
-  covered < period
-}
-
 fn Track.count_ended_by(self, time: Duration) -> Size {
   @spans.partition_point(span => span.end <= time)
 }
@@ -148,17 +76,6 @@ internal spec fn Track.follows(self, pieces: [Piece]) -> Bool {
   @length.micros() == total_length(pieces)
     and @spans.size == pieces.size
     and are_laid_out(@spans, pieces)
-}
-
-spec fn is_gap(point: Int, parts: [(Int, Int)], period: Int) -> Bool {
-  0 <= point < period
-    and every part in parts { not part.0 <= point < part.1 and part.1 <= point + period }
-}
-
-// Whether it's 1 throughout, or it's 1 anywhere and the steps go nowhere.
-internal spec fn Track.is_plain_trap(self, step: Duration) -> Bool {
-  (any span in @spans { span.is_certain() })
-    and (step == 0s or every span in @spans { span.is_certain() })
 }
 
 // Whether these are the spans of the first few pieces, each starting where the earlier pieces end.
