@@ -8,6 +8,7 @@ import random
 
 import ./attempts { is_owed, is_still_due, retry_delay }
 import ./event { Event }
+import ./kinds { Numbering }
 import ./policy { Policy, policy_index }
 import ./run { Run, waiting_retry_is_due }
 import ./source { Source }
@@ -25,44 +26,35 @@ internal fn Events.new(
 ) -> Events<Kind> {
   claim result.has_read(sources, triggers, policies, [])
 
-  kinds = kinds_named(sources, triggers, policies)
-  run = Run(
-    sources.map(it => it.with_kind(number_of(it.kind, kinds))),
-    triggers.map(it => it.with_kinds(number_of(it.parent, kinds), number_of(it.child, kinds))),
-    policies.map(it => it.with_kind(number_of(it.kind, kinds))),
-    kinds.size,
-    edit rng,
-  )
+  var numbering = Numbering<Kind>.new()
+  var run_sources = List<Source<Int>>()
+  for index, it in sources {
+    invariant stand_for_sources(run_sources, sources[..index], numbering.kinds())
 
-  Events { run, kinds: kinds.keys() }
-}
-
-fn kinds_named<Kind: Owned + Copy + Key>(
-  sources: [Source<Kind>],
-  triggers: [Trigger<Kind>],
-  policies: [Policy<Kind>],
-) -> Set<Kind> {
-  claim every source in sources { result.has(source.kind) }
-  claim every trigger in triggers { result.has(trigger.parent) and result.has(trigger.child) }
-  claim every policy in policies { result.has(policy.kind) }
-
-  var kinds = Set<Kind>()
-  for source in sources { kinds.add(source.kind) }
-  for trigger in triggers {
-    kinds.add(trigger.parent)
-    kinds.add(trigger.child)
+    run_sources.push(it.with_kind(numbering.number(it.kind)))
   }
 
-  for policy in policies { kinds.add(policy.kind) }
-  kinds
-}
+  var run_triggers = List<Trigger<Int>>()
+  for index, it in triggers {
+    invariant stand_for_sources(run_sources, sources, numbering.kinds())
+    invariant stand_for_triggers(run_triggers, triggers[..index], numbering.kinds())
 
-// It's inline so that its guard is proved as part of Events.new. Otherwise a package that starts no
-// run is told that the guard is unproved.
-inline fn number_of<Kind: Owned + Copy + Key>(kind: Kind, kinds: Set<Kind>) -> Size {
-  proved require kinds.has(kind)
+    (parent, child) = (numbering.number(it.parent), numbering.number(it.child))
+    run_triggers.push(it.with_kinds(parent, child))
+  }
 
-  kinds.position(kind) else never
+  var run_policies = List<Policy<Int>>()
+  for index, it in policies {
+    invariant stand_for_sources(run_sources, sources, numbering.kinds())
+    invariant stand_for_triggers(run_triggers, triggers, numbering.kinds())
+    invariant stand_for_policies(run_policies, policies[..index], numbering.kinds())
+
+    run_policies.push(it.with_kind(numbering.number(it.kind)))
+  }
+
+  kinds = numbering.kinds()
+  run = Run(run_sources, run_triggers, run_policies, kinds.size, edit rng)
+  Events { run, kinds }
 }
 
 // The time of the next event, or none if there will be no more.
@@ -137,23 +129,44 @@ spec fn Events.is_run_of(
   triggers: [Trigger<Kind>],
   policies: [Policy<Kind>],
 ) -> Bool {
-  @run.sources().size == sources.size
-    and @run.triggers().size == triggers.size
-    and @run.policies().size == policies.size
-    and (every i, it in @run.sources() {
-      @kinds.get(it.kind) is some(kind) and identical(it.with_kind(kind), sources[i])
-    })
-    and (every i, it in @run.triggers() {
-      @kinds.get(it.parent) is some(parent)
-        and @kinds.get(it.child) is some(child)
-        and identical(it.with_kinds(parent, child), triggers[i])
-    })
-    and (every i, it in @run.policies() {
-      @kinds.get(it.kind) is some(kind) and identical(it.with_kind(kind), policies[i])
-    })
+  stand_for_sources(@run.sources(), sources, @kinds)
+    and stand_for_triggers(@run.triggers(), triggers, @kinds)
+    and stand_for_policies(@run.policies(), policies, @kinds)
     and every number, kind in @kinds {
       policy_index(number, @run.policies()) == policy_index(kind, policies)
     }
+}
+
+spec fn stand_for_sources<Kind: Owned + Copy + Key>(
+  numbered: [Source<Int>],
+  sources: [Source<Kind>],
+  kinds: [Kind],
+) -> Bool {
+  numbered.size == sources.size and every i, it in numbered {
+    kinds.get(it.kind) is some(kind) and identical(it.with_kind(kind), sources[i])
+  }
+}
+
+spec fn stand_for_triggers<Kind: Owned + Copy + Key>(
+  numbered: [Trigger<Int>],
+  triggers: [Trigger<Kind>],
+  kinds: [Kind],
+) -> Bool {
+  numbered.size == triggers.size and every i, it in numbered {
+    kinds.get(it.parent) is some(parent)
+      and kinds.get(it.child) is some(child)
+      and identical(it.with_kinds(parent, child), triggers[i])
+  }
+}
+
+spec fn stand_for_policies<Kind: Owned + Copy + Key>(
+  numbered: [Policy<Int>],
+  policies: [Policy<Kind>],
+  kinds: [Kind],
+) -> Bool {
+  numbered.size == policies.size and every i, it in numbered {
+    kinds.get(it.kind) is some(kind) and identical(it.with_kind(kind), policies[i])
+  }
 }
 
 internal spec fn Events.has_none_before(self, end: Duration) -> Bool {

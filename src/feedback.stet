@@ -10,6 +10,7 @@
 
 import graph
 
+import ./kinds { Numbering }
 import ./policy { Policies }
 import ./trigger { Trigger }
 import ./weights { Rating, Weight, dies_out, find_overloaded }
@@ -43,7 +44,14 @@ internal fn find_runaway<Kind: Owned + Copy + Key>(
 ) -> List<Kind>? {
   claim if result is none { dies_out(triggers, policies.all) }
 
-  (kinds, links) = number_kinds(triggers, policies)
+  var numbering = Numbering<Kind>.new()
+  links = triggers.map(trigger => Link {
+    parent: numbering.number(trigger.parent),
+    child: numbering.number(trigger.child),
+    strength: policies.strength_of(trigger),
+  })
+
+  kinds = numbering.kinds()
   edges = links.filter(link => link.strength > 0.0).map(link => (link.parent, link.child))
   links_by_parent = links.group_by(link => link.parent)
 
@@ -62,21 +70,6 @@ internal fn find_runaway<Kind: Owned + Copy + Key>(
   overloaded = try find_overloaded(triggers, policies, ratings)
   group = groups.first_where(group => kinds_in(group, kinds).has(overloaded))
   kinds_in(group else panic("a kind is in no group"), kinds)
-}
-
-// Lists the kinds in the order that they're first named, and links them by their positions.
-fn number_kinds<Kind: Owned + Copy + Key>(
-  triggers: [Trigger<Kind>],
-  policies: Policies<Kind>,
-) -> (List<Kind>, List<Link>) {
-  var numbers = Map<Kind, Size>(), links = List<Link>()
-  for trigger in triggers {
-    parent = copy numbers.get_or_insert(trigger.parent, numbers.size)
-    child = copy numbers.get_or_insert(trigger.child, numbers.size)
-    links.push(Link { parent, child, strength: policies.strength_of(trigger) })
-  }
-
-  (numbers.keys(), links)
 }
 
 fn kind_at<Kind: Owned + Copy>(number: Size, kinds: [Kind]) -> Kind {
