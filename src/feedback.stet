@@ -11,19 +11,10 @@
 import graph
 
 import ./kinds { Numbering }
+import ./margin { link_factor, sustaining_units, units_per_event }
 import ./policy { Policies }
 import ./trigger { Trigger }
 import ./weights { Rating, Weight, dies_out, find_overloaded }
-
-// Feedback this close to breaking even counts as breaking even. Strengths such as 0.1, 0.2 and 0.7
-// are meant to add up to 1, but as floats they fall just short.
-const margin = 1e-9
-
-const units_per_event = 1 << 60
-
-// One event, and most of the margin that a loop's links have been given. So strengths that add up
-// to 1 reach this however they round, and weights.stet would refuse any group whose strengths do.
-const sustaining_units = units_per_event + units_per_event / 1_500_000_000
 
 // Kinds are numbered from 0, and a strength isn't negative. Retries can make it infinite.
 type Link { parent: Size, child: Size, strength: F64 }
@@ -95,7 +86,7 @@ fn Loop.within(group: [Size], links_by_parent: Map<Size, List<Link>>) -> Loop {
   for parent, kind in group {
     for link in links_by_parent.get(kind) else continue {
       if link.strength > 0.0 and numbers.get(link.child) is some(child) {
-        links.push(Link { parent, child, strength: link.strength * (1.0 + margin) })
+        links.push(Link { parent, child, strength: link.strength * link_factor })
       }
     }
   }

@@ -6,15 +6,12 @@
 // generation there weighs less than the last. So each level's bursts die out, from the top down.
 // An event's children include those of its retries.
 
+import ./margin { max_load }
 import ./policy { Policies, Policy, counted_strength }
 import ./trigger { Trigger }
 
 internal type Weight = F64 where it.is_finite() and it >= 1.0
 internal data Rating { level: Size, weight: Weight }
-
-// Each share is rounded by a tiny part of itself, and their sum is rounded up, so a true load is
-// within the room that this leaves.
-const max_load = 0.999_999_999_5
 
 // Returns a kind that doesn't outweigh its children, if there is one.
 internal fn find_overloaded<Kind: Owned + Copy + Key>(
@@ -63,6 +60,7 @@ internal spec fn dies_out<Kind: Owned + Copy + Key>(
   any ratings: Map<Kind, Rating> { shrinks_under(triggers, policies, ratings) }
 }
 
+// This writes its limit out, so that a slip in max_load can't change the claims too.
 internal spec fn shrinks_under<Kind: Owned + Copy + Key>(
   triggers: [Trigger<Kind>],
   policies: [Policy<Kind>],
