@@ -11,7 +11,7 @@ import ./pieces { is_busy, is_certain, retries_are_plainly_endless }
 import ./rate { Rate }
 import ./source { Source }
 import ./span { Piece }
-import ./sustaining { no_group_survives, retries_only_add, sustains_itself }
+import ./feedback_proofs { no_group_survives, retries_only_add, sustains_itself }
 import ./trigger { is_child_of }
 
 // Reads any number of events from a new run of any model.
@@ -201,7 +201,7 @@ pub fn keep_trying_from_pieces(
   Model(model.sources, model.triggers, policies)
 }
 
-// No model has a group of kinds that keeps itself going, such as retries that each provoke a retry.
+// No model has a group of kinds that keeps itself going, such as pages that each provoke a page.
 // That's so whether its policies are at their worst, or nothing fails.
 pub proof fn no_model_sustains_itself(model: Model<Int>, group: [Int]) {
   claim not sustains_itself(group, model.triggers, model.policies)
