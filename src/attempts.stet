@@ -5,7 +5,7 @@ import random
 import ./delay { Delay }
 import ./event { Event }
 import ./policy { Policies, Policy, policy_index }
-import ./span { end_of_time }
+import ./time { end_of_time }
 
 // A retry that's due. Its parent is the attempt that failed, and `generation` is that parent's.
 type Retry { time: Duration, parent: Int, policy: Size, root: Int, generation: Int, attempt: Int }

@@ -1,6 +1,6 @@
 import random
 
-import ./span { end_of_time }
+import ./time { end_of_time }
 
 const outage: List<Piece> = [:flat(0.0, 60s), :flat(1.0, 30s)]
 

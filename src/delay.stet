@@ -1,7 +1,7 @@
 // How long after its parent a child comes.
 
 import ./problem { Problem }
-import ./span { end_of_time }
+import ./time { end_of_time }
 
 internal type Wait = Duration where it >= 0s
 type Shape = between(low: Wait, high: Wait) | exponential(mean: Wait)

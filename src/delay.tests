@@ -1,4 +1,4 @@
-import ./span { end_of_time }
+import ./time { end_of_time }
 
 test "a fixed delay is the same for every child" {
   expect Delay.exactly(3s).quantile(each(0.0, 0.5, 0.999)) == 3s

@@ -2,7 +2,8 @@
 
 import ./pieces { are_valid, is_busy, is_certain }
 import ./problem { Problem }
-import ./span { Piece, end_of_time }
+import ./span { Piece }
+import ./time { end_of_time }
 import ./track { Track, one_where_pieces_are, zero_where_pieces_are }
 
 // Its copies share its tracks, so it can be given to any number of sources.

@@ -1,4 +1,4 @@
-import ./span { end_of_time }
+import ./time { end_of_time }
 
 const hill: List<Piece> = [
   :flat(0.0, 10s),

@@ -6,7 +6,7 @@ import ./attempts { Attempts, has_possible_outcome, is_owed, is_retry_of, is_sti
 import ./event { Event }
 import ./policy { Policy }
 import ./source { Arrivals, Source, can_arrive }
-import ./span { end_of_time }
+import ./time { end_of_time }
 import ./trigger { Children, Trigger, is_child_of }
 
 internal type Run {

@@ -6,7 +6,7 @@ import ./batch { Batch }
 import ./draws { draw_exponential }
 import ./event { Event }
 import ./rate { Position, Rate }
-import ./span { end_of_time }
+import ./time { end_of_time }
 
 // Brings events of one kind at random, in batches that arrive at the given rate.
 pub data Source<Kind: Owned> { kind: Kind, rate: Rate, batch: Batch = Batch.single() }

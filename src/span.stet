@@ -2,9 +2,7 @@
 
 import ./pieces { is_busy_in, is_valid, length_of }
 import ./problem { Problem }
-
-// The longest Duration. Arithmetic on Durations stops here, so nothing happens at or after it.
-internal const end_of_time = (1 << 60) * 1us
+import ./time { end_of_time }
 
 // This leaves room to add up a rate over all of time without overflowing a float.
 const max_rate = 1e100

@@ -2,7 +2,7 @@
 
 import ./pieces { are_valid, is_busy_in, is_busy_once, is_certain_once, is_valid, total_length }
 import ./problem { Problem }
-import ./span { Piece, Span, end_of_time }
+import ./span { Piece, Span }
 import ./sums { Sums }
 
 // Its times count from its own start. Its rate is zero outside its spans.

@@ -9,7 +9,7 @@ import random
 import ./delay { Delay }
 import ./draws { draw_exponential }
 import ./event { Event }
-import ./span { end_of_time }
+import ./time { end_of_time }
 
 // Each event of the parent kind provokes a random number of the child kind, which is `strength` on
 // average. Each child has its own delay.
