@@ -1,4 +1,4 @@
-// Which events of a run fail, and the retries that are still to come, in time order.
+// The part of a run that decides which events fail, and gives their retries in time order.
 
 import random
 

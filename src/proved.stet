@@ -3,16 +3,16 @@ import random
 
 import ./attempts { has_possible_outcome, is_owed, is_retry_of, is_still_due, retry_delay }
 import ./chance { Chance }
+import ./children { is_child_of }
 import ./delay { Delay }
 import ./event { Event }
 import ./events { Events, retry_is_not_lost }
+import ./feedback_proofs { no_group_survives, retries_only_add, sustains_itself }
 import ./model { Model }
 import ./pieces { is_busy, is_certain, retries_are_plainly_endless }
 import ./rate { Rate }
 import ./source { Source }
 import ./span { Piece }
-import ./feedback_proofs { no_group_survives, retries_only_add, sustains_itself }
-import ./trigger { is_child_of }
 
 // Reads any number of events from a new run of any model.
 pub fn first_events(model: Model<Int>, edit rng: random.Rng, count: Size) -> List<Event<Int>> {

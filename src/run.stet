@@ -1,13 +1,18 @@
 // One run of a model whose kinds have been numbered. It makes each event when it's asked for.
+//
+// It merges three parts, each of which keeps a queue of what it has to come. Arrivals gives the
+// spontaneous events, Children the provoked ones, and Attempts the retries.
 
 import random
 
+import ./arrivals { Arrivals, can_arrive }
 import ./attempts { Attempts, has_possible_outcome, is_owed, is_retry_of, is_still_due }
+import ./children { Children, is_child_of }
 import ./event { Event }
 import ./policy { Policy }
-import ./source { Arrivals, Source, can_arrive }
+import ./source { Source }
 import ./time { end_of_time }
-import ./trigger { Children, Trigger, is_child_of }
+import ./trigger { Trigger }
 
 internal type Run {
   arrivals: Arrivals,

@@ -1,5 +1,7 @@
 import random
 
+import ./delay { Delay }
+
 // The times of the children that one event provokes, from fixed random numbers.
 fn child_times(id: Int, root: Int, generation: Int) -> List<Duration> {
   triggers = [Trigger { parent: 0, child: 1, strength: 9.0, delay: Delay.exponential(1s) }]
