@@ -4,6 +4,7 @@ import random
 
 import ./draws { draw_exponential }
 import ./event { Event }
+import ./place { Place }
 import ./rate { Position, Rate }
 import ./source { Source }
 import ./time { end_of_time }
@@ -47,6 +48,11 @@ internal fn Arrivals.new(take sources: List<Source<Int>>, edit rng: random.Rng) 
 // The time of the next event, or the end of time if there are no more.
 internal fn Arrivals.next_time(self) -> Duration { @queue.peek()?.time else end_of_time }
 
+// The next event's place in the run's order.
+internal fn Arrivals.next_place(self) -> Place {
+  Place { time: @next_time(), is_child: false, origin: @queue.peek()?.source else 0 }
+}
+
 // Uses up the next event, and returns it with this id.
 internal fn Arrivals.pop(edit self, id: Int) -> Event<Int> {
   require @next_time() < end_of_time
@@ -86,11 +92,6 @@ fn Cursor.draw_time(edit self, rate: Rate) -> Duration? {
 fn is_earlier(a: Due, b: Due) -> Bool { (a.time, a.source) < (b.time, b.source) }
 
 internal spec fn Arrivals.is_empty(self) -> Bool { @queue.items().is_empty() }
-
-// The next event's place in the run's order.
-internal spec fn Arrivals.next_place(self) -> (Duration, Int, Int) {
-  (@next_time(), 0, @queue.peek()?.source else 0)
-}
 
 // Whether there's such a source, and its rate is above zero at this time.
 internal spec fn can_arrive(sources: [Source<Int>], source: Int, time: Duration) -> Bool {

@@ -4,6 +4,7 @@ import random
 
 import ./delay { Delay }
 import ./event { Event }
+import ./place { Place }
 import ./policy { Policies, Policy, policy_index }
 import ./time { end_of_time }
 
@@ -37,8 +38,8 @@ internal fn Attempts.new(take policies: List<Policy<Int>>, take rng: random.Rng)
 internal fn Attempts.next_time(self) -> Duration { @queue.peek()?.time else end_of_time }
 
 // The next retry's place in the run's order.
-internal fn Attempts.next_place(self) -> (Duration, Int, Int) {
-  (@next_time(), 1, @queue.peek()?.parent else 0)
+internal fn Attempts.next_place(self) -> Place {
+  Place { time: @next_time(), is_child: true, origin: @queue.peek()?.parent else 0 }
 }
 
 // Decides whether an event fails.
@@ -62,7 +63,7 @@ internal fn Attempts.schedule_retry(edit self, event: Event<Int>) {
   proved require event.attempt >= 1
 
   claim @next_time() >= min((old self).next_time(), event.time)
-  claim @next_place() >= (old self).next_place() or @next_place() >= (event.time, 1, event.id)
+  claim @next_place() >= (old self).next_place() or @next_place() >= event.first_place_for_child()
   claim identical(@policies, old @policies) and identical(@history, old @history + [event])
 
   // This event gets the retry that it's owed, and no other gains or loses one.

@@ -8,6 +8,7 @@ import random
 
 import ./draws { draw_exponential }
 import ./event { Event }
+import ./place { Place }
 import ./time { end_of_time }
 import ./trigger { Trigger }
 
@@ -81,8 +82,8 @@ fn lay_out(triggers: [Trigger<Int>], failed: Bool) -> Map<Int, List<Stretch>> {
 internal fn Children.next_time(self) -> Duration { @queue.peek()?.time else end_of_time }
 
 // The next child's place in the run's order.
-internal fn Children.next_place(self) -> (Duration, Int, Int) {
-  (@next_time(), 1, @queue.peek()?.parent.id else 0)
+internal fn Children.next_place(self) -> Place {
+  Place { time: @next_time(), is_child: true, origin: @queue.peek()?.parent.id else 0 }
 }
 
 // Schedules the first child of each of an event's broods.
@@ -90,7 +91,7 @@ internal fn Children.provoke(edit self, event: Event<Int>) {
   proved require 0 <= event.generation <= event.id
 
   claim @next_time() >= min((old self).next_time(), event.time)
-  claim @next_place() >= (old self).next_place() or @next_place() >= (event.time, 1, event.id)
+  claim @next_place() >= (old self).next_place() or @next_place() >= event.first_place_for_child()
   claim if (old self).parents_precede(event.id) { @parents_precede(event.id + 1) }
   claim identical(@triggers, old @triggers) and identical(@history, old @history + [event])
 
@@ -108,7 +109,8 @@ internal fn Children.provoke(edit self, event: Event<Int>) {
   var next = 0, passed = 0.0
   loop {
     // This is written out to shorten the proof, which each importer's release repeats.
-    invariant @next_place() >= (old self).next_place() or @next_place() >= (event.time, 1, event.id)
+    invariant @next_place() >= (old self).next_place()
+      or @next_place() >= event.first_place_for_child()
     decreases stretches.size - next
 
     reached = passed + draw_exponential(edit @rng)

@@ -1,5 +1,7 @@
 // What a run yields.
 
+import ./place { Place }
+
 // A parent is an event's id. A source, a trigger or a policy is an index in the model's list of
 // them.
 pub type Cause =
@@ -42,13 +44,21 @@ internal fn Event.with_kind<Kind: Owned, Other: Owned>(self, take kind: Other) -
   }
 }
 
-// An event's place in a run's order. Within one microsecond, spontaneous events come first, in the
-// order of their sources, and then children, in the order of their parents.
-internal spec fn Event.place(self) -> (Duration, Int, Int) {
+// An event's place in a run's order.
+internal spec fn Event.place(self) -> Place {
   match @cause {
-    :spontaneous(source) => (@time, 0, source)
-    :provoked(parent, _) | :retry(parent, _) => (@time, 1, parent)
+    :spontaneous(source) => Place { time: @time, is_child: false, origin: source }
+    :provoked(parent, _) | :retry(parent, _) => Place {
+      time: @time,
+      is_child: true,
+      origin: parent,
+    }
   }
+}
+
+// The place of a child of this event that doesn't wait at all.
+internal spec fn Event.first_place_for_child(self) -> Place {
+  Place { time: @time, is_child: true, origin: @id }
 }
 
 // Whether this is a retry of the event that has this id.

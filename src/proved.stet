@@ -5,7 +5,7 @@ import ./attempts { has_possible_outcome, is_owed, is_retry_of, is_still_due, re
 import ./chance { Chance }
 import ./children { is_child_of }
 import ./delay { Delay }
-import ./event { Event }
+import ./event { Cause, Event }
 import ./events { Events, retry_is_not_lost }
 import ./feedback_proofs { no_group_survives, retries_only_add, sustains_itself }
 import ./model { Model }
@@ -26,7 +26,9 @@ pub fn first_events(model: Model<Int>, edit rng: random.Rng, count: Size) -> Lis
   // Those that tie are in order too: spontaneous ones by their sources, and then children by their
   // parents.
   claim every i in 0..result.size {
-    every j in 0..i { result[j].place() <= result[i].place() }
+    every j in 0..i {
+      if result[j].time == result[i].time { may_precede_in_tie(result[j].cause, result[i].cause) }
+    }
   }
 
   // A child never comes before its parent.
@@ -74,6 +76,15 @@ pub fn first_events(model: Model<Int>, edit rng: random.Rng, count: Size) -> Lis
   }
 
   seen
+}
+
+// This doesn't use Place, so that a slip in how places are compared can't change the law too.
+spec fn may_precede_in_tie(first: Cause, second: Cause) -> Bool {
+  match first {
+    :spontaneous(source) => if second is :spontaneous(other) { source <= other } else { true }
+    :provoked(parent, _) | :retry(parent, _) =>
+      second is :provoked(other, _) | :retry(other, _) and parent <= other
+  }
 }
 
 // Reads any number of events, and returns them with the time of the next, if there is one.
