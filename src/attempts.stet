@@ -3,7 +3,7 @@
 import random
 
 import ./delay { Delay }
-import ./event { Event }
+import ./event { Event, History }
 import ./place { Place }
 import ./policy { Policies, Policy, policy_index }
 import ./time { end_of_time }
@@ -16,20 +16,14 @@ internal type Attempts {
   internal readonly policies: Policies<Int>,
   rng: random.Rng,
   queue: Heap<Retry>,
-
-  // Every event that has had its chance of a retry. Only the proofs keep this.
-  internal readonly history: ProofOnly<List<Event<Int>>> = proof_only([]),
 }
   claim is_heap(@queue.items(), is_earlier)
   claim every retry in @queue.items() {
-    retry.policy < @policies.all.size and retry.time < end_of_time and retry.parent < @history.size
-  }
-  claim every retry in @queue.items() {
-    @history.get(retry.parent) is some(parent) and retry.belongs_to(parent, @policies.all)
+    retry.policy < @policies.all.size and retry.time < end_of_time
   }
 
 internal fn Attempts.new(take policies: List<Policy<Int>>, take rng: random.Rng) -> Attempts {
-  claim identical(result.policies.all, old policies) and result.history.size == 0
+  claim identical(result.policies.all, old policies) and result.is_empty()
 
   Attempts { policies: Policies(policies), rng, queue: Heap() }
 }
@@ -45,8 +39,7 @@ internal fn Attempts.next_place(self) -> Place {
 // Decides whether an event fails.
 internal fn Attempts.draw_failure(edit self, event: Event<Int>) -> Bool {
   claim has_possible_outcome(Event { ..event, failed: result }, @policies.all)
-  claim identical(@policies, old @policies) and identical(@history, old @history)
-  claim identical(@queue, old @queue)
+  claim identical(@policies, old @policies) and identical(@queue, old @queue)
 
   policy = @policies.find(event.kind) else return false
   chance = @policies.all[policy].chance
@@ -58,13 +51,14 @@ internal fn Attempts.draw_failure(edit self, event: Event<Int>) -> Bool {
 }
 
 // Schedules an event's retry, if it failed and has any left.
-internal fn Attempts.schedule_retry(edit self, event: Event<Int>) {
-  proved require event.id == @history.size and 0 <= event.generation <= event.id
-  proved require event.attempt >= 1
+internal fn Attempts.schedule_retry(edit self, event: Event<Int>, history: History) {
+  proved require event.id == history.size and @parents_precede(event.id)
+  proved require 0 <= event.generation <= event.id and event.attempt >= 1
 
   claim @next_time() >= min((old self).next_time(), event.time)
   claim @next_place() >= (old self).next_place() or @next_place() >= event.first_place_for_child()
-  claim identical(@policies, old @policies) and identical(@history, old @history + [event])
+  claim identical(@policies, old @policies) and @parents_precede(event.id + 1)
+  claim if (old self).comes_from(history) { @comes_from(history + [event]) }
 
   // This event gets the retry that it's owed, and no other gains or loses one.
   claim is_owed(@waiting_for(event.id), event, @policies.all)
@@ -72,7 +66,6 @@ internal fn Attempts.schedule_retry(edit self, event: Event<Int>) {
     other == event.id or @waiting_for(other) == (old self).waiting_for(other)
   }
 
-  @history = proof_only(@history + [event])
   if not event.failed { return }
 
   policy = @policies.find(event.kind) else return
@@ -93,17 +86,20 @@ internal fn Attempts.schedule_retry(edit self, event: Event<Int>) {
 }
 
 // Uses up the next retry, and returns it with this id.
-internal fn Attempts.pop(edit self, id: Int) -> Event<Int> {
+internal fn Attempts.pop(edit self, id: Int, history: History) -> Event<Int> {
   require @next_time() < end_of_time
-  proved require id == @history.size
+  proved require @parents_precede(id)
 
   claim result.id == id and result.time == (old self).next_time()
   claim result.cause is :retry(parent, _) and 0 <= parent < id
   claim 0 <= result.generation <= id and result.attempt >= 2
   claim @next_time() >= result.time
   claim result.place() == (old self).next_place() and @next_place() >= result.place()
-  claim any parent in @history { is_retry_of(result, parent, @policies.all) }
-  claim identical(@policies, old @policies) and identical(@history, old @history)
+  claim identical(@policies, old @policies) and @parents_precede(id)
+  claim if (old self).comes_from(history) {
+    @comes_from(history) and any parent in history { is_retry_of(result, parent, @policies.all) }
+  }
+
   claim every parent: Int {
     (old self).waiting_for(parent)
       == @waiting_for(parent) + if result.retries(parent) { 1 } else { 0 }
@@ -117,6 +113,18 @@ internal fn Attempts.pop(edit self, id: Int) -> Event<Int> {
 fn is_earlier(a: Retry, b: Retry) -> Bool { (a.time, a.parent) < (b.time, b.parent) }
 
 internal spec fn Attempts.is_empty(self) -> Bool { @queue.items().is_empty() }
+
+// Whether every retry that's to come has a parent whose id is below this one.
+internal spec fn Attempts.parents_precede(self, id: Int) -> Bool {
+  every retry in @queue.items() { retry.parent < id }
+}
+
+// Whether every retry that's to come belongs to one of these events.
+internal spec fn Attempts.comes_from(self, history: [Event<Int>]) -> Bool {
+  every retry in @queue.items() {
+    history.get(retry.parent) is some(parent) and retry.belongs_to(parent, @policies.all)
+  }
+}
 
 // Only an event whose chance is above 0 fails, and none whose chance is 1 succeeds.
 internal spec fn has_possible_outcome(event: Event<Int>, policies: [Policy<Int>]) -> Bool {

@@ -7,7 +7,7 @@
 import random
 
 import ./draws { draw_exponential }
-import ./event { Event }
+import ./event { Event, History }
 import ./place { Place }
 import ./time { end_of_time }
 import ./trigger { Trigger }
@@ -34,9 +34,6 @@ internal type Children {
   triggers_by_failed_parent: Map<Int, List<Stretch>>?,
   rng: random.Rng,
   queue: Heap<Brood>,
-
-  // Every event that has had its chance to provoke. Only the proofs keep this.
-  internal readonly history: ProofOnly<List<Event<Int>>> = proof_only([]),
 }
   claim lists_triggers(@triggers_by_parent, @triggers, failed: false)
   claim lists_triggers(@triggers_by_failed_parent else @triggers_by_parent, @triggers, failed: true)
@@ -44,13 +41,9 @@ internal type Children {
   claim every brood in @queue.items() {
     brood.trigger < @triggers.size and brood.time < end_of_time
   }
-  claim every brood in @queue.items() {
-    any parent in @history { brood.belongs_to(parent, @triggers) }
-  }
 
 internal fn Children.new(take triggers: List<Trigger<Int>>, take rng: random.Rng) -> Children {
-  claim result.parents_precede(0)
-  claim identical(result.triggers, old triggers) and result.history.size == 0
+  claim identical(result.triggers, old triggers) and result.is_empty()
 
   triggers_by_parent = lay_out(triggers, failed: false)
   triggers_by_failed_parent = if triggers.any(trigger => trigger.on_success_only) {
@@ -87,15 +80,15 @@ internal fn Children.next_place(self) -> Place {
 }
 
 // Schedules the first child of each of an event's broods.
-internal fn Children.provoke(edit self, event: Event<Int>) {
+internal fn Children.provoke(edit self, event: Event<Int>, history: History) {
+  proved require event.id == history.size and @parents_precede(event.id)
   proved require 0 <= event.generation <= event.id
 
   claim @next_time() >= min((old self).next_time(), event.time)
   claim @next_place() >= (old self).next_place() or @next_place() >= event.first_place_for_child()
-  claim if (old self).parents_precede(event.id) { @parents_precede(event.id + 1) }
-  claim identical(@triggers, old @triggers) and identical(@history, old @history + [event])
+  claim identical(@triggers, old @triggers) and @parents_precede(event.id + 1)
+  claim if (old self).comes_from(history) { @comes_from(history + [event]) }
 
-  @history = proof_only(@history + [event])
   by_parent = if event.failed and @triggers_by_failed_parent is some(fewer) {
     fewer
   } else {
@@ -108,9 +101,10 @@ internal fn Children.provoke(edit self, event: Event<Int>) {
   // An exponential gap has no memory, so what overshoots one stretch is a fair draw for the next.
   var next = 0, passed = 0.0
   loop {
-    // This is written out to shorten the proof, which each importer's release repeats.
+    // These are written out to shorten the proof, which each importer's release repeats.
     invariant @next_place() >= (old self).next_place()
       or @next_place() >= event.first_place_for_child()
+    invariant if (old self).comes_from(history) { @comes_from(history + [event]) }
     decreases stretches.size - next
 
     reached = passed + draw_exponential(edit @rng)
@@ -127,17 +121,19 @@ internal fn Children.provoke(edit self, event: Event<Int>) {
 }
 
 // Uses up the next child, and returns it with this id.
-internal fn Children.pop(edit self, id: Int) -> Event<Int> {
+internal fn Children.pop(edit self, id: Int, history: History) -> Event<Int> {
   require @next_time() < end_of_time
   proved require @parents_precede(id)
 
   claim result.id == id and result.time == (old self).next_time()
   claim result.cause is :provoked(parent, _) and 0 <= parent < id
   claim 0 <= result.generation <= id
-  claim @next_time() >= result.time and @parents_precede(id)
+  claim @next_time() >= result.time
   claim result.place() == (old self).next_place() and @next_place() >= result.place()
-  claim any parent in @history { is_child_of(result, parent, @triggers) }
-  claim identical(@triggers, old @triggers) and identical(@history, old @history)
+  claim identical(@triggers, old @triggers) and @parents_precede(id)
+  claim if (old self).comes_from(history) {
+    @comes_from(history) and any parent in history { is_child_of(result, parent, @triggers) }
+  }
 
   brood = copy (@queue.peek() else never)
   parent = brood.parent
@@ -175,6 +171,13 @@ internal spec fn Children.is_empty(self) -> Bool { @queue.items().is_empty() }
 // Whether every child that's to come has a parent whose id is below this one.
 internal spec fn Children.parents_precede(self, id: Int) -> Bool {
   every brood in @queue.items() { brood.parent.id < id }
+}
+
+// Whether every child that's to come belongs to one of these events.
+internal spec fn Children.comes_from(self, history: [Event<Int>]) -> Bool {
+  every brood in @queue.items() {
+    history.get(brood.parent.id) is some(parent) and brood.belongs_to(parent, @triggers)
+  }
 }
 
 // Whether each kind has just the triggers that it sets off, so that `provoke` misses none.

@@ -6,9 +6,13 @@ import ./delay { Delay }
 fn child_times(id: Int, root: Int, generation: Int) -> List<Duration> {
   triggers = [Trigger { parent: 0, child: 1, strength: 9.0, delay: Delay.exponential(1s) }]
   var children = Children.new(triggers, random.new(1)), times = List<Duration>()
-  children.provoke(Event { id, time: 1s, kind: 0, cause: :provoked(0, 0), root, generation })
+  parent = Event { id, time: 1s, kind: 0, cause: :provoked(0, 0), root, generation }
+
+  // Only the parent's own entry in the history matters, so it stands for every other event too.
+  children.provoke(parent, proof_only(List.filled(id, parent)))
   while children.next_time() < end_of_time {
-    child = children.pop(id + 1 + times.size)
+    next_id = id + 1 + times.size
+    child = children.pop(next_id, proof_only(List.filled(next_id, parent)))
     expect (child.parent(), child.root, child.generation) == (some(id), root, generation + 1)
     times.push(child.time)
   }

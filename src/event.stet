@@ -20,6 +20,9 @@ pub data Event<Kind: Owned> {
   failed: Bool = false,  // Only a kind that has a policy can fail.
 }
 
+// Every event that a run has given so far. Only the proofs keep this, so it costs nothing.
+internal type History = ProofOnly<List<Event<Int>>>
+
 // The id of the event that provoked this one or that it retries, or none if it's spontaneous.
 pub fn Event.parent(self) -> Int? {
   // The laws about children would say nothing of one for which this was none.

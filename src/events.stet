@@ -113,12 +113,12 @@ internal spec fn Events.has_read(
 ) -> Bool {
   @is_run_of(sources, triggers, policies)
     and @run.is_on_course()
-    and @run.history().size == seen.size
-    and (every i, it in @run.history() {
+    and @run.history.size == seen.size
+    and (every i, it in @run.history {
       @kinds.get(it.kind) is some(kind) and identical(it.with_kind(kind), seen[i])
     })
     and every id: Int {
-      @run.history().count(it => it.retries(id)) == seen.count(it => it.retries(id))
+      @run.history.count(it => it.retries(id)) == seen.count(it => it.retries(id))
     }
 }
 
@@ -211,5 +211,5 @@ internal proof fn retry_is_not_lost(
 
   run = events.run
   waiting_retry_is_due(run, id)
-  prove retry_delay(run.history()[id], run.policies()) == retry_delay(seen[id], policies)
+  prove retry_delay(run.history[id], run.policies()) == retry_delay(seen[id], policies)
 }

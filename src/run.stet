@@ -8,7 +8,7 @@ import random
 import ./arrivals { Arrivals, can_arrive }
 import ./attempts { Attempts, has_possible_outcome, is_owed, is_retry_of, is_still_due }
 import ./children { Children, is_child_of }
-import ./event { Event }
+import ./event { Event, History }
 import ./policy { Policy }
 import ./source { Source }
 import ./time { end_of_time }
@@ -20,10 +20,11 @@ internal type Run {
   attempts: Attempts,
   next_id: Int,
   internal readonly kind_count: Size,
+  internal readonly history: History = proof_only([]),
 }
   claim are_numbered(@arrivals.sources, @children.triggers, @attempts.policies.all, @kind_count)
-  claim @next_id >= 0 and @children.parents_precede(@next_id)
-  claim @attempts.history.size == @next_id and identical(@attempts.history, @children.history)
+  claim @history.size == @next_id
+  claim @children.comes_from(@history) and @attempts.comes_from(@history)
 
 internal fn Run.new(
   take sources: List<Source<Int>>,
@@ -34,7 +35,7 @@ internal fn Run.new(
 ) -> Run {
   proved require are_numbered(sources, triggers, policies, kind_count)
 
-  claim result.kind_count == kind_count and result.history().size == 0 and result.is_on_course()
+  claim result.kind_count == kind_count and result.history.size == 0 and result.is_on_course()
   claim identical(result.sources(), old sources)
   claim identical(result.triggers(), old triggers)
   claim identical(result.policies(), old policies)
@@ -75,9 +76,9 @@ internal fn Run.next(edit self) -> Event<Int>? {
       @arrivals.sources,
       @children.triggers,
       @attempts.policies.all,
-      old @children.history,
+      old @history,
       event,
-    ) and identical(@children.history, old @children.history + [event])
+    ) and identical(@history, old @history + [event])
   }
 
   claim if result is some(event) { has_possible_outcome(event, @attempts.policies.all) }
@@ -97,15 +98,16 @@ internal fn Run.next(edit self) -> Event<Int>? {
   var event = if @arrivals.next_time() == time {
     @arrivals.pop(@next_id)
   } else if @children.next_place() <= @attempts.next_place() {
-    @children.pop(@next_id)
+    @children.pop(@next_id, @history)
   } else {
-    @attempts.pop(@next_id)
+    @attempts.pop(@next_id, @history)
   }
 
   @next_id += 1
   event.failed = @attempts.draw_failure(event)
-  @attempts.schedule_retry(event)
-  @children.provoke(event)
+  @attempts.schedule_retry(event, @history)
+  @children.provoke(event, @history)
+  @history = proof_only(@history + [event])
 
   // This test lets a caller look the kind up with no guard of its own.
   if 0 <= event.kind < @kind_count { event } else { never }
@@ -116,7 +118,6 @@ internal fn Run.next(edit self) -> Event<Int>? {
 internal spec fn Run.sources(self) -> [Source<Int>] { @arrivals.sources }
 internal spec fn Run.triggers(self) -> [Trigger<Int>] { @children.triggers }
 internal spec fn Run.policies(self) -> [Policy<Int>] { @attempts.policies.all }
-internal spec fn Run.history(self) -> [Event<Int>] { @children.history }
 
 internal spec fn Run.is_empty(self) -> Bool {
   @arrivals.is_empty() and @children.is_empty() and @attempts.is_empty()
@@ -138,15 +139,14 @@ spec fn are_numbered(
 // given.
 internal spec fn Run.is_on_course(self) -> Bool {
   @keeps_retries()
-    and every event in @history() { @has_none_before(event.time) and @has_none_ahead_of(event) }
+    and every event in @history { @has_none_before(event.time) and @has_none_ahead_of(event) }
 }
 
 // Whether each event so far has the retry that it's owed, which has either come or is waiting.
 internal spec fn Run.keeps_retries(self) -> Bool {
-  seen = @attempts.history
-  every id, event in seen {
+  every id, event in @history {
     is_owed(
-      seen.count(other => other.retries(id)) + @attempts.waiting_for(id),
+      @history.count(other => other.retries(id)) + @attempts.waiting_for(id),
       event,
       @attempts.policies.all,
     ) and if event.cause is :retry(parent, _) { parent < id }
@@ -194,8 +194,8 @@ internal spec fn has_true_story(
 
 // An event has had the retry that it's owed, or that's waiting and there's still time for it.
 internal proof fn waiting_retry_is_due(run: Run, id: Int) {
-  require run.is_on_course(), 0 <= id < run.history().size
+  require run.is_on_course(), 0 <= id < run.history.size
 
-  claim is_owed(run.history().count(other => other.retries(id)), run.history()[id], run.policies())
-    or is_still_due(run.history()[id], run.policies(), run.next_time())
+  claim is_owed(run.history.count(other => other.retries(id)), run.history[id], run.policies())
+    or is_still_due(run.history[id], run.policies(), run.next_time())
 }
