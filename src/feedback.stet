@@ -28,12 +28,12 @@ internal fn find_runaway<Kind: Owned + Copy + Key>(
 ) -> List<Kind>? {
   claim if result is none { dies_out(triggers, policies.all) }
 
-  var numbering = Numbering<Kind>.new()
-  links = triggers.map(trigger => Link {
-    parent: numbering.number(trigger.parent),
-    child: numbering.number(trigger.child),
-    strength: policies.strength_of(trigger),
-  })
+  // A closure that called strength_of would make some importers NOT READY, as AGENTS.md explains.
+  var numbering = Numbering<Kind>.new(), links = List<Link>()
+  for trigger in triggers {
+    (parent, child) = (numbering.number(trigger.parent), numbering.number(trigger.child))
+    links.push(Link { parent, child, strength: policies.strength_of(trigger) })
+  }
 
   kinds = numbering.kinds()
   edges =
