@@ -1,14 +1,15 @@
 #!/bin/sh
-# Importers that make no model, and so have no kinds.
+# Adds packages that use only part of this one, and make no model. Each must be ready.
+. test/helpers/importers.sh
 
 # Each public call needs an importer that makes as few others as it can, here or with kinds.
-for call in $(sed -n 's/^pub fn \([A-Z][A-Za-z]*\.[a-z_]*\).*/\1/p' src/*.stet); do
-  grep -q -E "^(ready|made) $call " test/parts_plain.sh test/parts_with_kinds.sh && continue
+for call in $(sed -n 's/^pub fn \([A-Z][A-Za-z]*\.[a-z_]*\).*/\1/p' "$package"/src/*.stet); do
+  grep -q -E "^ *(ready|made) $call " "$package"/test/add_partial_importers_*.sh && continue
   echo "No importer tries $call by itself."
   exit 1
 done
 
-. test/parts.sh
+new_library part
 
 # made NAME ARGUMENTS
 made() { printf '  _ = %s(%s)\n  "made"\n' "$1" "$2" | ready "$1" made; }

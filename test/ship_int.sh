@@ -1,2 +1,0 @@
-#!/bin/sh
-exec sh test/shipping.sh Int 0 1

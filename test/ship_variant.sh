@@ -1,2 +1,0 @@
-#!/bin/sh
-exec sh test/shipping.sh 'request | query' :request :query
