@@ -214,5 +214,5 @@ On one core, a run makes about 15 million events a second from a steady source, 
 Long lists of sources, pieces, batch sizes, triggers or policies are searched, and not read through for each event. An expected number reads only the sources of its kind, and takes about log n steps for a rate of n pieces. A Rate, a Chance or a Batch is stored once, however many sources or policies are given it, but each policy has its own list of delays.
 
 Checking a model is usually quick, and takes about 10 ms for a site of 10,000 pages. If a loop holds a group of kinds that each provoke one or more events of that group, counting their retries, it's refused in time and memory that are in proportion to its triggers. Two things can be slow:
-- A loop of n kinds can take n² memory and up to n³ time. That happens if it has very many triggers, if it nearly breaks even, or if a small part of it grows with no such group, as two pages do that provoke 4 and 0.3 of each other. That's 0.3 s for 1,000 kinds, and over a minute and 1.5 GB for 10,000. For 100,000 it needs more memory than most machines have, though no loop is refused just for its size.
+- A loop of n kinds can take n² memory and up to n³ time. That happens if it has very many triggers, if it nearly breaks even, or if a small part of it grows with no such group, as two pages do that provoke 4 and 0.3 of each other. That's 0.3 s for 1,000 kinds, and over a minute and 800 MB for 10,000. For 100,000 it needs more memory than most machines have, though no loop is refused just for its size.
 - Each policy that keeps trying may have to read all the pieces of its chance. That happens if the cycle begins with many pieces at 1, or if the last delay is exactly 0s or a large part of the cycle.

@@ -20,9 +20,8 @@ fn Matrix.of(feedback: Loop) -> Matrix {
 internal fn solve_burst_sizes(feedback: Loop) -> List<F64>? {
   claim if result is some(found) { found.size == feedback.size }
 
-  strengths = Matrix.of(feedback)
-  count = strengths.size
-  var rows = copy strengths.rows
+  count = feedback.size
+  var rows = Matrix.of(feedback).rows
   var sizes = List.filled(count, 1.0)
 
   // Rewrites each kind's equation in terms of the later kinds alone.
